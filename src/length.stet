@@ -1,0 +1,31 @@
+// Lengths as they're entered, as they're worked with, and as they're shown.
+
+// A length that someone entered, in millimeters. It's exactly what they typed.
+pub type Millimeters = Decimal(6)
+pub type Dimension = Millimeters where 0 <= it <= 100_000
+
+// A length that was worked out, in trillionths of a millimeter. That's about as fine as a float
+// would be, and unlike floats these add up exactly, however many there are.
+pub type Length = i128
+
+const steps_per_mm = 1_000_000_000_000
+
+pub fn exact(dimension: Dimension) -> Length { dimension.units * 1_000_000 }
+
+// Shows a length that was entered, without trailing zeros.
+pub fn entered_text(dimension: Dimension) -> Text {
+  rounded_text(exact(dimension), 4).without_trailing_zeros()
+}
+
+// This is the only place where a length is rounded to something that a person could measure.
+fn rounded_text(length: Length, places: Int) -> Text {
+  require length >= 0, 1 <= places <= 6
+
+  scale = 10.pow(places)
+  digits = length.mul_div(scale, steps_per_mm, :half_up) else panic("it's smaller than the length")
+  "{digits / scale}.{Int(digits % scale).zero_pad(places)}"
+}
+
+expect entered_text(50) == "50"
+expect entered_text(1.5) == "1.5"
+expect entered_text(0.00125) == "0.0013"
