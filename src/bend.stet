@@ -1,5 +1,5 @@
 // One bend, and the sheet that it's made in.
-import ./length { Dimension }
+import ./length { Dimension, Length }
 
 // How far the metal turns from flat, so 90 is a right angle and 180 is a hem.
 pub type Degrees = Decimal(3)
@@ -18,7 +18,39 @@ pub type KFactor = Ratio where 0 <= it <= 1
 
 pub data Material { thickness: Thickness = 1.5, k_factor: KFactor = 0.44 }
 
+pub fn Bend.radians(self) -> F64 { F64(@angle).to_radians() }
+
+// How much of the outside length on each side of a bend is curve and not straight. Up to a right
+// angle, that length ends where the outside faces would meet. Past it, it ends at the far side of
+// the curve.
+pub fn setback(bend: Bend, thickness: Thickness) -> Length {
+  claim result >= 0
+
+  outside_radius = length.exact(bend.radius) + length.exact(thickness)
+  if bend.angle >= 90 { return outside_radius }
+  length.from_mm(length.to_mm(outside_radius) * (bend.radians() / 2.0).tan())
+}
+
+// How much of the blank goes into a bend: the arc of the layer that keeps its length.
+pub fn allowance(bend: Bend, material: Material) -> Length {
+  claim result >= 0
+
+  neutral_radius = F64(bend.radius) + F64(material.k_factor) * F64(material.thickness)
+  length.from_mm(bend.radians() * neutral_radius)
+}
+
 pub fn angle_text(angle: Angle) -> Text { "{angle.text().without_trailing_zeros()}°" }
 
 expect angle_text(90) == "90°"
 expect angle_text(22.5) == "22.5°"
+
+test "the setback grows to the outside radius at a right angle, and stays there" {
+  expect length.text(setback(Bend { angle: 60, radius: 8 }, 2)) == "5.77"
+  expect length.text(setback(Bend { angle: 89.999, radius: 8 }, 2)) == "10.00"
+  expect setback(Bend { angle: each(90, 90.001, 180), radius: 8 }, 2) == length.exact(10)
+}
+
+test "the largest bend is in range" {
+  material = Material { thickness: 100_000, k_factor: 1 }
+  expect length.text(allowance(Bend { angle: 180, radius: 100_000 }, material)) == "628318.53"
+}

@@ -12,6 +12,18 @@ const steps_per_mm = 1_000_000_000_000
 
 pub fn exact(dimension: Dimension) -> Length { dimension.units * 1_000_000 }
 
+pub fn to_mm(length: Length) -> F64 { F64(length) / F64(steps_per_mm) }
+
+// Trigonometry is done in floats, and this brings its answer for one bend back.
+pub fn from_mm(mm: F64) -> Length {
+  claim result >= 0
+
+  (mm * F64(steps_per_mm)).round().to_int(0) else panic("one bend's length is in range")
+}
+
+// Shows a length that was worked out.
+pub fn text(length: Length) -> Text { rounded_text(length, 2) }
+
 // Shows a length that was entered, without trailing zeros.
 pub fn entered_text(dimension: Dimension) -> Text {
   rounded_text(exact(dimension), 4).without_trailing_zeros()
@@ -26,6 +38,8 @@ fn rounded_text(length: Length, places: Int) -> Text {
   "{digits / scale}.{Int(digits % scale).zero_pad(places)}"
 }
 
+expect text(exact(10.005)) == "10.01"
+expect text(exact(10.005) - 1) == "10.00"
 expect entered_text(50) == "50"
 expect entered_text(1.5) == "1.5"
 expect entered_text(0.00125) == "0.0013"

@@ -15,7 +15,8 @@ fn shows(screen: Str, words: Str) -> Bool {
 
 test "the table starts with a bracket" {
   screen = screen_after("")
-  expect shows(screen, "# Outside Angle Way Radius")
-  expect shows(screen, "1 50 90° up 1.5")
+  expect shows(screen, "# Outside Angle Way Radius Mark")
+  expect shows(screen, "1 50 90° up 1.5 48.70")
   expect shows(screen, "2 30")
+  expect shows(screen, "Cut 77.39 mm")
 }
