@@ -1,17 +1,97 @@
 // The state of the interface, and what a member can do to it. It knows nothing about the screen.
+import ./bend { Bend }
 import ./part { Part }
+import ./typed
+
+// The cells of a row that can be typed in.
+pub type Column = outside | angle | radius
+
+// `next` and `previous` go through the cells in reading order.
+pub type Step = up | down | next | previous
+
+pub type Field = cell(Column) | thickness | k_factor
+
+// A value that's being typed. The part doesn't change until it's accepted.
+pub data Entry { field: Field, text: Text }
 
 pub type App {
   pub readonly part: Part,
-  // The row of the table, which has a section and the bend that follows it.
+  // A row of the table has a section and the bend that follows it.
   pub readonly row: Size = 0,
+  pub readonly column: Column = :outside,
+  pub entry: Entry? = none,
+  // Why the last thing that was tried didn't happen.
+  pub warning: Text = "",
 }
   claim @row < @part.sections.size
+  // The last row has no bend.
+  claim @column is :outside or @row < @part.bends.size
 
 pub fn App.new(take part: Part) -> App { App { part } }
 
-pub fn App.select_row(edit self, row: Size) {
-  require row < @part.sections.size
+// Selects the nearest cell that exists.
+pub fn App.select(edit self, row: Size, column: Column) {
+  @row = min(row, @part.bends.size)
+  @column = if @row < @part.bends.size { column } else { :outside }
+}
 
-  @row = row
+// As in a spreadsheet, moving away accepts what's typed, and a value that's refused stops the move.
+pub fn App.move(edit self, step: Step) {
+  if not @accept_entry() { return }
+  match (step, @column) {
+    (:up, _) => if @row > 0 { @select(@row - 1, @column) }
+    (:down, _) => @select(@row + 1, @column)
+    (:next, :outside) | (:previous, :radius) => @select(@row, :angle)
+    (:next, :angle) => @select(@row, :radius)
+    (:next, :radius) => @select(@row + 1, :outside)
+    (:previous, :angle) => @select(@row, :outside)
+    (:previous, :outside) => if @row > 0 { @select(@row - 1, :radius) }
+  }
+}
+
+pub fn App.begin_entry(edit self, field: Field, text: Str = "") { @entry = Entry { field, text } }
+
+// Returns false if the value is refused. It then stays open, to be corrected.
+pub fn App.accept_entry(edit self) -> Bool {
+  claim result or @part == old @part
+
+  entry = @entry else return true
+  if not entry.text.is_blank() {
+    changed = with_entry(@part, @row, entry) catch refusal {
+      @warning = refusal.message
+      return false
+    }
+
+    @change(changed)
+  }
+
+  @entry = none
+  true
+}
+
+fn with_entry(take part: Part, row: Size, entry: Entry) -> Part {
+  text = entry.text
+  match entry.field {
+    :cell(:outside) => part.set_section(row, typed.outside_length(text))
+    :cell(:angle) => part.set_bend(row, Bend { ..part.bends[row], angle: typed.angle(text) })
+    :cell(:radius) => part.set_bend(row, Bend { ..part.bends[row], radius: typed.radius(text) })
+    :thickness => part.material.thickness = typed.thickness(text)
+    :k_factor => part.material.k_factor = typed.k_factor(text)
+  }
+
+  part
+}
+
+pub fn App.flip_bend(edit self) {
+  selected = @part.bends.get(@row) else return @warning.add("The last section has no bend to flip.")
+  var flipped = @part
+  flipped.set_bend(@row, Bend { ..selected, direction: selected.direction.opposite() })
+  @change(flipped)
+}
+
+// Every change to the part goes through here.
+fn App.change(edit self, take part: Part) {
+  @row = min(@row, part.bends.size)
+  if @row == part.bends.size { @column = :outside }
+  @part = part
 }

@@ -8,6 +8,10 @@ pub type Angle = Degrees where 0 < it <= 180
 // Up is toward the face that's marked.
 pub type Direction = up | down
 
+pub fn Direction.opposite(self) -> Direction {
+  if self is :up { :down } else { :up }
+}
+
 pub data Bend { angle: Angle = 90, direction: Direction = :up, radius: Dimension = 1.5 }
 
 pub type Thickness = Dimension where it >= 0.01
@@ -40,6 +44,8 @@ pub fn allowance(bend: Bend, material: Material) -> Length {
 }
 
 pub fn angle_text(angle: Angle) -> Text { "{angle.text().without_trailing_zeros()}°" }
+
+pub fn k_factor_text(k_factor: KFactor) -> Text { F64(k_factor).to_fixed(3) }
 
 expect angle_text(90) == "90°"
 expect angle_text(22.5) == "22.5°"

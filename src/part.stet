@@ -19,3 +19,9 @@ pub fn Part.new(first: OutsideLength, folds: [(Bend, OutsideLength)]) -> Part {
 
 // What the table holds before anything is entered.
 pub fn Part.bracket() -> Part { Part.new(50, [(Bend {}, 30)]) }
+
+pub fn Part.set_section(edit self, index: Size, outside: OutsideLength) {
+  @sections[index] = outside
+}
+
+pub fn Part.set_bend(edit self, index: Size, bend: Bend) { @bends[index] = bend }

@@ -1,42 +1,70 @@
 // What the screen shows, and what each key does.
 import extra/term_ui as ui
+import extra/tui { Style }
 import ./app { App }
 import ./bend
-import ./flat { Flat }
+import ./bend_table
+import ./flat
 import ./length
-import ./part { Part }
 
-const columns = [
-  ui.TableColumn { title: "#", width: :fixed(3), align: :right },
-  ui.TableColumn { title: "Outside", width: :fixed(8), align: :right },
-  ui.TableColumn { title: "Angle", width: :fixed(8), align: :right },
-  ui.TableColumn { title: "Way", width: :fixed(4), align: :right },
-  ui.TableColumn { title: "Radius", width: :fixed(8), align: :right },
-  ui.TableColumn { title: "Mark", width: :fixed(8), align: :right },
-]
+// The table highlights one cell itself, so its row is only made bold.
+pub const theme = ui.Theme {
+  selection: Style { bold: true },
+  inactive_selection: Style { bold: true },
+}
 
 // This runs again after every key or timer, so change the state only inside a handler, such as
 // `if ui.is_pressed(…)`.
 pub fn show(edit app: App) {
-  blank = flat.unfold(app.part)
-  ui.panel("Sections and bends", height: :fill, () => {
-    row = ui.table_list("table", columns, app.part.sections.size, app.row, (row, column) => {
-      ui.label(cells(app.part, blank, row).get(column) else "", align: :right)
-    })
-
-    app.select_row(row)
+  // The keys that move are taken first, so that they work while a value is being typed too.
+  ui.intercept_keys(event => {
+    app.warning.clear()
+    app.move(bend_table.step_for(event) else return false)
+    true
   })
 
+  blank = flat.unfold(app.part)
+  settings(app)
+  ui.panel("Sections and bends", height: :fill, () => bend_table.show(edit app, blank))
   ui.label(if blank is some(cut) { "Cut {length.text(cut.length)} mm" } else { "No flat length" })
+  ui.label(app.warning, style: Style { color: :red, bold: true })
+  if app.entry is none { commands(edit app) } else { prompt(edit app) }
+}
+
+fn settings(app: App) {
+  material = app.part.material
+  ui.row(gap: 3, () => {
+    ui.label("Thickness {length.entered_text(material.thickness)} mm")
+    ui.label("K-factor {bend.k_factor_text(material.k_factor)}")
+  })
+}
+
+fn commands(edit app: App) {
+  bend_table.handle_keys(edit app)
+  if ui.is_pressed(:char('t'), help: "thickness") { app.begin_entry(:thickness) }
+  if ui.is_pressed(:char('k'), help: "K-factor") { app.begin_entry(:k_factor) }
   if ui.is_pressed(:char('q'), help: "quit") { ui.quit() }
   ui.key_help()
 }
 
-// The last section has no bend after it, so its row is shorter.
-fn cells(part: Part, blank: Flat?, row: Size) -> List<Text> {
-  section: List<Text> = ["{row + 1}", length.entered_text(part.sections[row])]
-  next = part.bends.get(row) else return section
-  mark = if blank is some(cut) { length.text(cut.centerlines[row]) } else { "-" }
-  section
-    + [bend.angle_text(next.angle), "{next.direction}", length.entered_text(next.radius), mark]
+fn prompt(edit app: App) {
+  edit entry = app.entry else return
+  question = match entry.field {
+    :cell(:outside) => "Outside length of section {app.row + 1} (mm):"
+    :cell(:angle) => "Angle of bend {app.row + 1} (degrees from flat):"
+    :cell(:radius) => "Inside radius of bend {app.row + 1} (mm):"
+    :thickness => "Thickness of the sheet (mm):"
+    :k_factor => "K-factor (0 to 1):"
+  }
+
+  var is_entered = false
+  ui.row(gap: 1, () => {
+    ui.label(question, style: Style { bold: true })
+    is_entered = ui.text_input("entry", edit entry.text, placeholder: "Esc to cancel")
+  })
+
+  ui.focus("entry")
+
+  if is_entered { _ = app.accept_entry() }
+  if ui.is_pressed(:escape) { app.entry = none }
 }

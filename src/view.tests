@@ -1,12 +1,28 @@
 // A Session runs the view with no terminal.
+import ./bend { Bend, Material }
+import ./part { Part }
 
-// Returns the text on the screen after these keys are typed.
-fn screen_after(keys: Str) -> Text {
-  var app = App.new(Part.bracket()), session = ui.Session.new((80, 24))
-  session.send_keys(keys)
-  frame = session.render((edit provider) => with ui.View = edit provider { show(edit app) })
-  frame.text()
+const up = "\x1b[A"
+const down = "\x1b[B"
+const right = "\x1b[C"
+const left = "\x1b[D"
+const escape = "\x1b"
+
+fn render(edit session: ui.Session, edit app: App) -> tui.Frame {
+  session.render((edit provider) => with ui.View = edit provider { show(edit app) })
 }
+
+// Returns the state and the screen after these keys are typed.
+fn run_keys(keys: Str) -> (App, tui.Frame) {
+  var app = App.new(Part.bracket()), session = ui.Session.new((80, 24), theme)
+  session.send_keys(keys, uses_alt: false)
+  frame = render(edit session, edit app)
+  (app, frame)
+}
+
+fn part_after(keys: Str) -> Part { run_keys(keys).0.part }
+fn screen_after(keys: Str) -> Text { run_keys(keys).1.text() }
+fn selected_after(keys: Str) -> Text { ui.highlighted_text(run_keys(keys).1).trim() }
 
 // Ignores how many spaces there are between words.
 fn shows(screen: Str, words: Str) -> Bool {
@@ -19,4 +35,45 @@ test "the table starts with a bracket" {
   expect shows(screen, "1 50 90° up 1.5 48.70")
   expect shows(screen, "2 30")
   expect shows(screen, "Cut 77.39 mm")
+}
+
+test "the arrows and Tab go through the cells, and stop at the ends" {
+  expect selected_after("{left}{up}") == "50"
+  expect selected_after(right) == "90°"
+  expect selected_after("\t\t") == "1.5"
+  expect selected_after("\t\t\t\t\t") == "30"
+  expect selected_after("{right}{down}") == "30"
+  expect selected_after("{down}{left}") == "1.5"
+}
+
+test "typing replaces a cell, and moving on accepts it" {
+  keys = "40\t45{right}3\rf{down}\r60\r"
+  expect part_after(keys) == Part.new(40, [(Bend { angle: 45, direction: :down, radius: 3 }, 60)])
+  expect part_after("40{down}60{up}70\r").sections == [70, 60]
+  expect shows(screen_after("100\r"), "Cut 127.39 mm")
+}
+
+test "t and k set the material" {
+  expect part_after("t2\rk.33\r").material == Material { thickness: 2, k_factor: 0.33 }
+}
+
+test "a refused value stays open to be corrected, and changes nothing" {
+  keys = "\t200{each("\r", "\t", down)}"
+  expect part_after(keys) == Part.bracket()
+  expect shows(screen_after(keys), "A bend turns by more than 0° and at most 180°.")
+  expect shows(screen_after(keys), "Angle of bend 1 (degrees from flat): 200")
+  expect part_after("{keys}\x7f\r").bends[0].angle == 20
+}
+
+test "Esc or an empty entry keeps the old value" {
+  (app, _) = run_keys(each("99{escape}", "\r\r"))
+  expect app.part == Part.bracket() and app.entry is none
+}
+
+test "letters that are typed into a value aren't commands" {
+  expect shows(screen_after("5fq\r"), "Type a length such as 12.5")
+}
+
+test "Page Down doesn't send a value to another row" {
+  expect part_after("7\x1b[6~\r").sections == [7, 30]
 }

@@ -1,0 +1,70 @@
+// The table of sections and bends, and the keys that work on it.
+import extra/term_ui as ui
+import extra/tui { Event, Style }
+import ./app { App, Column, Step }
+import ./bend
+import ./flat { Flat }
+import ./length
+
+table Heading | title: Str | align: ui.Align | column: Column? {
+  number      | "#"        | :right          | none
+  outside     | "Outside"  | :right          | :outside
+  angle       | "Angle"    | :right          | :angle
+  way         | "Way"      | :left           | none
+  radius      | "Radius"   | :right          | :radius
+  mark        | "Mark"     | :right          | none
+}
+
+pub fn show(edit app: App, blank: Flat?) {
+  rows = List.filled_by(app.part.sections.size, row => {
+    Heading.all.map(heading => cell_text(app, blank, row, heading))
+  })
+
+  // A column is as wide as its widest cell, so that no digit is cut off.
+  columns = Heading.all.map(heading => {
+    widest = rows.map(cells => cells[Int(heading)].char_count()).max() else 0
+    width = max(widest, heading.title.size)
+    ui.TableColumn { title: heading.title, width: :fixed(width), align: heading.align }
+  })
+
+  row = ui.table_list("table", columns, rows.size, app.row, (row, column) => {
+    heading = Heading.all[column]
+    style = Style { reverse: row == app.row and heading.column == app.column }
+    ui.label(rows[row][column], style: style, align: heading.align)
+  })
+
+  // A value that's being typed belongs to the selected row, so a click mustn't move it.
+  if app.entry is none { app.select(row, app.column) }
+}
+
+pub fn step_for(event: Event) -> Step? {
+  match event {
+    :key(:up, _) => :up
+    :key(:down, _) => :down
+    :key(:left, _) | :key(:tab, :shift) => :previous
+    :key(:right | :tab, _) => :next
+    else => none
+  }
+}
+
+pub fn handle_keys(edit app: App) {
+  if ui.is_pressed(:enter) { app.begin_entry(:cell(app.column)) }
+  for first in "0123456789.-".chars {
+    if ui.is_pressed(:char(first)) { app.begin_entry(:cell(app.column), "{first}") }
+  }
+
+  if ui.is_pressed(:char('f'), help: "flip") { app.flip_bend() }
+}
+
+fn cell_text(app: App, blank: Flat?, row: Size, heading: Heading) -> Text {
+  next = app.part.bends.get(row)
+  match (heading, next) {
+    (:number, _) => "{row + 1}"
+    (:outside, _) => length.entered_text(app.part.sections[row])
+    (_, none) => ""
+    (:angle, some(turn)) => bend.angle_text(turn.angle)
+    (:way, some(turn)) => "{turn.direction}"
+    (:radius, some(turn)) => length.entered_text(turn.radius)
+    (:mark, _) => if blank is some(cut) { length.text(cut.centerlines[row]) } else { "-" }
+  }
+}
