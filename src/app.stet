@@ -20,6 +20,7 @@ pub type App {
   pub readonly row: Size = 0,
   pub readonly column: Column = :outside,
   pub entry: Entry? = none,
+  earlier: List<Frozen<Part>> = [],
   // Why the last thing that was tried didn't happen.
   pub warning: Text = "",
 }
@@ -89,8 +90,35 @@ pub fn App.flip_bend(edit self) {
   @change(flipped)
 }
 
-// Every change to the part goes through here.
+// Selects the first of the new cells, so that they can be filled in with Tab.
+pub fn App.add_section(edit self) {
+  was_last = @row == @part.bends.size
+  var longer = @part
+  longer.add_after(@row)
+  @change(longer)
+  if was_last { @select(@row, :angle) } else { @select(@row + 1, :outside) }
+}
+
+pub fn App.remove_section(edit self) {
+  if @part.bends.is_empty() { return @warning.add("A part needs at least one section.") }
+  var shorter = @part
+  shorter.remove(@row)
+  @change(shorter)
+}
+
+pub fn App.undo(edit self) {
+  previous = @earlier.pop() else return @warning.add("There's nothing to undo.")
+  @set_part(previous.value)
+}
+
+// Every change that can be undone goes through here.
 fn App.change(edit self, take part: Part) {
+  if part == @part { return }
+  @earlier.push(Frozen.of(@part))
+  @set_part(part)
+}
+
+fn App.set_part(edit self, take part: Part) {
   @row = min(@row, part.bends.size)
   if @row == part.bends.size { @column = :outside }
   @part = part

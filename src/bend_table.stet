@@ -53,6 +53,8 @@ pub fn handle_keys(edit app: App) {
     if ui.is_pressed(:char(first)) { app.begin_entry(:cell(app.column), "{first}") }
   }
 
+  if ui.is_pressed(:char('a'), help: "add") { app.add_section() }
+  if ui.is_pressed(:char('x'), help: "remove") { app.remove_section() }
   if ui.is_pressed(:char('f'), help: "flip") { app.flip_bend() }
 }
 

@@ -25,3 +25,22 @@ pub fn Part.set_section(edit self, index: Size, outside: OutsideLength) {
 }
 
 pub fn Part.set_bend(edit self, index: Size, bend: Bend) { @bends[index] = bend }
+
+// Adds a section and a bend after section `index`, as copies of their neighbors, since a part's
+// bends usually share a radius.
+pub fn Part.add_after(edit self, index: Size) {
+  require index < @sections.size
+  claim @bends.size == old @bends.size + 1
+
+  similar = @bends.get(index) else @bends.last() else Bend { radius: @material.thickness }
+  @bends.insert(index, similar)
+  @sections.insert(index, @sections[index])
+}
+
+// Removes a section and the bend after it, or the bend before it if it's the last.
+pub fn Part.remove(edit self, index: Size) {
+  require index < @sections.size, @bends.size > 0
+
+  _ = @bends.remove(min(index, @bends.size - 1))
+  _ = @sections.remove(index)
+}

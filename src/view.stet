@@ -41,6 +41,7 @@ fn settings(app: App) {
 
 fn commands(edit app: App) {
   bend_table.handle_keys(edit app)
+  if ui.is_pressed(:char('u'), help: "undo") { app.undo() }
   if ui.is_pressed(:char('t'), help: "thickness") { app.begin_entry(:thickness) }
   if ui.is_pressed(:char('k'), help: "K-factor") { app.begin_entry(:k_factor) }
   if ui.is_pressed(:char('q'), help: "quit") { ui.quit() }

@@ -77,3 +77,29 @@ test "letters that are typed into a value aren't commands" {
 test "Page Down doesn't send a value to another row" {
   expect part_after("7\x1b[6~\r").sections == [7, 30]
 }
+
+test "a adds a bend and a section, ready to be typed in order" {
+  expect part_after("{down}a45\t2\t20\r")
+    == Part.new(50, [(Bend {}, 30), (Bend { angle: 45, radius: 2 }, 20)])
+  expect part_after("a20\t45\r") == Part.new(50, [(Bend {}, 20), (Bend { angle: 45 }, 30)])
+  expect part_after("xt2\ra") == part_after("t2\r\t\t2\r{left}{left}30\r")
+}
+
+test "x removes a row, but never the only one" {
+  three = "a20\t45\r"
+  expect part_after("{three}x") == Part.bracket()
+  expect part_after("{three}{down}x") == Part.new(50, [(Bend {}, 20)])
+  expect part_after("xx") == Part.new(30, [])
+  expect shows(screen_after("xx"), "A part needs at least one section.")
+}
+
+test "u takes back one change at a time" {
+  expect part_after("a20\rxu").sections == [50, 20, 30]
+  expect part_after("a20\r20\rft3\ruuuu") == Part.bracket()
+  expect selected_after("a\tu") == "30"
+  expect shows(screen_after("u"), "There's nothing to undo.")
+}
+
+test "a long table scrolls to the selected row" {
+  expect shows(screen_after("{"a".repeat(60)}77\r"), "61 77 90° up 1.5")
+}
