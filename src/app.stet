@@ -1,6 +1,7 @@
 // The state of the interface, and what a member can do to it. It knows nothing about the screen.
 import ./bend { Bend }
 import ./part { Part }
+import ./plan { Plan }
 import ./typed
 
 // The cells of a row that can be typed in.
@@ -9,13 +10,13 @@ pub type Column = outside | angle | radius
 // `next` and `previous` go through the cells in reading order.
 pub type Step = up | down | next | previous
 
-pub type Field = cell(Column) | thickness | k_factor
+pub type Field = cell(Column) | thickness | k_factor | shortest_section
 
 // A value that's being typed. The part doesn't change until it's accepted.
 pub data Entry { field: Field, text: Text }
 
 pub type App {
-  pub readonly part: Part,
+  pub readonly plan: Plan,
   // A row of the table has a section and the bend that follows it.
   pub readonly row: Size = 0,
   pub readonly column: Column = :outside,
@@ -24,16 +25,16 @@ pub type App {
   // Why the last thing that was tried didn't happen.
   pub warning: Text = "",
 }
-  claim @row < @part.sections.size
+  claim @row < @plan.part.sections.size
   // The last row has no bend.
-  claim @column is :outside or @row < @part.bends.size
+  claim @column is :outside or @row < @plan.part.bends.size
 
-pub fn App.new(take part: Part) -> App { App { part } }
+pub fn App.new(take part: Part) -> App { App { plan: Plan.new(part) } }
 
 // Selects the nearest cell that exists.
 pub fn App.select(edit self, row: Size, column: Column) {
-  @row = min(row, @part.bends.size)
-  @column = if @row < @part.bends.size { column } else { :outside }
+  @row = min(row, @plan.part.bends.size)
+  @column = if @row < @plan.part.bends.size { column } else { :outside }
 }
 
 // As in a spreadsheet, moving away accepts what's typed, and a value that's refused stops the move.
@@ -54,11 +55,11 @@ pub fn App.begin_entry(edit self, field: Field, text: Str = "") { @entry = Entry
 
 // Returns false if the value is refused. It then stays open, to be corrected.
 pub fn App.accept_entry(edit self) -> Bool {
-  claim result or @part == old @part
+  claim result or @plan.part == old @plan.part
 
   entry = @entry else return true
   if not entry.text.is_blank() {
-    changed = with_entry(@part, @row, entry) catch refusal {
+    changed = with_entry(@plan.part, @row, entry) catch refusal {
       @warning = refusal.message
       return false
     }
@@ -75,33 +76,35 @@ fn with_entry(take part: Part, row: Size, entry: Entry) -> Part {
   match entry.field {
     :cell(:outside) => part.set_section(row, typed.outside_length(text))
     :cell(:angle) => part.set_bend(row, Bend { ..part.bends[row], angle: typed.angle(text) })
-    :cell(:radius) => part.set_bend(row, Bend { ..part.bends[row], radius: typed.radius(text) })
+    :cell(:radius) => part.set_bend(row, Bend { ..part.bends[row], radius: typed.dimension(text) })
     :thickness => part.material.thickness = typed.thickness(text)
     :k_factor => part.material.k_factor = typed.k_factor(text)
+    :shortest_section => part.shortest_section = typed.dimension(text)
   }
 
   part
 }
 
 pub fn App.flip_bend(edit self) {
-  selected = @part.bends.get(@row) else return @warning.add("The last section has no bend to flip.")
-  var flipped = @part
+  selected =
+    @plan.part.bends.get(@row) else return @warning.add("The last section has no bend to flip.")
+  var flipped = @plan.part
   flipped.set_bend(@row, Bend { ..selected, direction: selected.direction.opposite() })
   @change(flipped)
 }
 
 // Selects the first of the new cells, so that they can be filled in with Tab.
 pub fn App.add_section(edit self) {
-  was_last = @row == @part.bends.size
-  var longer = @part
+  was_last = @row == @plan.part.bends.size
+  var longer = @plan.part
   longer.add_after(@row)
   @change(longer)
   if was_last { @select(@row, :angle) } else { @select(@row + 1, :outside) }
 }
 
 pub fn App.remove_section(edit self) {
-  if @part.bends.is_empty() { return @warning.add("A part needs at least one section.") }
-  var shorter = @part
+  if @plan.part.bends.is_empty() { return @warning.add("A part needs at least one section.") }
+  var shorter = @plan.part
   shorter.remove(@row)
   @change(shorter)
 }
@@ -113,13 +116,13 @@ pub fn App.undo(edit self) {
 
 // Every change that can be undone goes through here.
 fn App.change(edit self, take part: Part) {
-  if part == @part { return }
-  @earlier.push(Frozen.of(@part))
+  if part == @plan.part { return }
+  @earlier.push(Frozen.of(@plan.part))
   @set_part(part)
 }
 
 fn App.set_part(edit self, take part: Part) {
   @row = min(@row, part.bends.size)
   if @row == part.bends.size { @column = :outside }
-  @part = part
+  @plan = Plan.new(part)
 }

@@ -3,8 +3,8 @@ import extra/term_ui as ui
 import extra/tui { Event, Style }
 import ./app { App, Column, Step }
 import ./bend
-import ./flat { Flat }
 import ./length
+import ./plan { Plan }
 
 table Heading | title: Str | align: ui.Align | column: Column? {
   number      | "#"        | :right          | none
@@ -15,9 +15,9 @@ table Heading | title: Str | align: ui.Align | column: Column? {
   mark        | "Mark"     | :right          | none
 }
 
-pub fn show(edit app: App, blank: Flat?) {
-  rows = List.filled_by(app.part.sections.size, row => {
-    Heading.all.map(heading => cell_text(app, blank, row, heading))
+pub fn show(edit app: App) {
+  rows = List.filled_by(app.plan.part.sections.size, row => {
+    Heading.all.map(heading => cell_text(app.plan, row, heading))
   })
 
   // A column is as wide as its widest cell, so that no digit is cut off.
@@ -29,7 +29,8 @@ pub fn show(edit app: App, blank: Flat?) {
 
   row = ui.table_list("table", columns, rows.size, app.row, (row, column) => {
     heading = Heading.all[column]
-    style = Style { reverse: row == app.row and heading.column == app.column }
+    color: tui.Color = if app.plan.is_flagged(row) { :red } else { :usual }
+    style = Style { color, reverse: row == app.row and heading.column == app.column }
     ui.label(rows[row][column], style: style, align: heading.align)
   })
 
@@ -58,15 +59,15 @@ pub fn handle_keys(edit app: App) {
   if ui.is_pressed(:char('f'), help: "flip") { app.flip_bend() }
 }
 
-fn cell_text(app: App, blank: Flat?, row: Size, heading: Heading) -> Text {
-  next = app.part.bends.get(row)
+fn cell_text(plan: Plan, row: Size, heading: Heading) -> Text {
+  next = plan.part.bends.get(row)
   match (heading, next) {
-    (:number, _) => "{row + 1}"
-    (:outside, _) => length.entered_text(app.part.sections[row])
+    (:number, _) => if plan.is_flagged(row) { "!{row + 1}" } else { "{row + 1}" }
+    (:outside, _) => length.entered_text(plan.part.sections[row])
     (_, none) => ""
     (:angle, some(turn)) => bend.angle_text(turn.angle)
     (:way, some(turn)) => "{turn.direction}"
     (:radius, some(turn)) => length.entered_text(turn.radius)
-    (:mark, _) => if blank is some(cut) { length.text(cut.centerlines[row]) } else { "-" }
+    (:mark, _) => if plan.blank is some(cut) { length.text(cut.centerlines[row]) } else { "-" }
   }
 }

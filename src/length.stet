@@ -22,19 +22,22 @@ pub fn from_mm(mm: F64) -> Length {
 }
 
 // Shows a length that was worked out.
-pub fn text(length: Length) -> Text { rounded_text(length, 2) }
+pub fn text(length: Length) -> Text { rounded_text(length, 2, :half_up) }
+
+// Shows the least that a length may be. It's rounded up, so that typing it in is enough.
+pub fn minimum_text(length: Length) -> Text { rounded_text(length, 2, :up) }
 
 // Shows a length that was entered, without trailing zeros.
 pub fn entered_text(dimension: Dimension) -> Text {
-  rounded_text(exact(dimension), 4).without_trailing_zeros()
+  rounded_text(exact(dimension), 4, :half_up).without_trailing_zeros()
 }
 
 // This is the only place where a length is rounded to something that a person could measure.
-fn rounded_text(length: Length, places: Int) -> Text {
+fn rounded_text(length: Length, places: Int, rounding: Round) -> Text {
   require length >= 0, 1 <= places <= 6
 
   scale = 10.pow(places)
-  digits = length.mul_div(scale, steps_per_mm, :half_up) else panic("it's smaller than the length")
+  digits = length.mul_div(scale, steps_per_mm, rounding) else panic("it's smaller than the length")
   "{digits / scale}.{Int(digits % scale).zero_pad(places)}"
 }
 

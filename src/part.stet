@@ -7,6 +7,8 @@ pub type OutsideLength = Dimension where it > 0
 // Bend n joins section n to the one after it. The first section starts at the reference edge.
 pub type Part {
   pub material: Material = Material {},
+  // The least outside length that the shop's tooling can bend.
+  pub shortest_section: Dimension = 10,
   pub readonly sections: List<OutsideLength>,
   pub readonly bends: List<Bend>,
 }

@@ -5,7 +5,7 @@ import ./part { OutsideLength }
 
 pub data Refusal { message: Text }
 
-fn dimension(text: Str) -> Dimension {
+pub fn dimension(text: Str) -> Dimension {
   mm = Millimeters.read(text.trim())
     else fail Refusal { message: "Type a length such as 12.5, with up to 6 decimal places." }
   Dimension.of(mm) else fail Refusal { message: "A length can be from 0 to 100 meters." }
@@ -14,8 +14,6 @@ fn dimension(text: Str) -> Dimension {
 pub fn outside_length(text: Str) -> OutsideLength {
   OutsideLength.of(dimension(text)) else fail Refusal { message: "A section can't be 0 long." }
 }
-
-pub fn radius(text: Str) -> Dimension { dimension(text) }
 
 pub fn thickness(text: Str) -> Thickness {
   Thickness.of(dimension(text)) else fail Refusal { message: "The thinnest sheet is 0.01 mm." }
@@ -34,14 +32,14 @@ pub fn k_factor(text: Str) -> KFactor {
 
 test "each number is accepted up to the ends of its range" {
   expect outside_length(" 12.5 ") == 12.5 and outside_length("100000") == 100_000
-  expect radius("0") == 0 and thickness(".01") == 0.01
+  expect dimension("0") == 0 and thickness(".01") == 0.01
   expect angle("0.001") == 0.001 and angle("180") == 180
   expect k_factor("0") == 0 and k_factor("1") == 1
 }
 
 test "anything else is refused, and never rounded" {
   expect outside_length(each("0", "-5", "100000.1", "1.0000001", "1,5", "nan", "1e99")) fails _
-  expect radius("-0.1") fails _
+  expect dimension("-0.1") fails _
   expect thickness("0.009") fails _
   expect angle(each("0", "-90", "180.001", "1.0001", "")) fails _
   expect k_factor(each("-0.1", "1.1", "k")) fails _

@@ -4,8 +4,8 @@ import extra/tui { Style }
 import ./app { App }
 import ./bend
 import ./bend_table
-import ./flat
 import ./length
+import ./plan { Plan }
 
 // The table highlights one cell itself, so its row is only made bold.
 pub const theme = ui.Theme {
@@ -23,20 +23,42 @@ pub fn show(edit app: App) {
     true
   })
 
-  blank = flat.unfold(app.part)
   settings(app)
-  ui.panel("Sections and bends", height: :fill, () => bend_table.show(edit app, blank))
-  ui.label(if blank is some(cut) { "Cut {length.text(cut.length)} mm" } else { "No flat length" })
-  ui.label(app.warning, style: Style { color: :red, bold: true })
+  ui.panel("Sections and bends", height: :fill, () => bend_table.show(edit app))
+  verdict(app.plan)
+  message(app)
   if app.entry is none { commands(edit app) } else { prompt(edit app) }
 }
 
 fn settings(app: App) {
-  material = app.part.material
+  material = app.plan.part.material
   ui.row(gap: 3, () => {
     ui.label("Thickness {length.entered_text(material.thickness)} mm")
     ui.label("K-factor {bend.k_factor_text(material.k_factor)}")
+    ui.label("Shortest section {length.entered_text(app.plan.part.shortest_section)} mm")
   })
+}
+
+fn verdict(plan: Plan) {
+  color: tui.Color = if plan.is_ready() { :green } else { :red }
+  ui.row(gap: 2, () => {
+    ui.label(" {plan.verdict()} ", style: Style { color, bold: true, reverse: true })
+    if plan.blank is some(cut) {
+      ui.label("Flat length {length.text(cut.length)} mm", style: Style { bold: true })
+    }
+  })
+}
+
+// One line, for a warning or else the first of the part's problems.
+fn message(app: App) {
+  if not app.warning.is_empty() {
+    return ui.label(app.warning, style: Style { color: :yellow })
+  }
+
+  first = app.plan.problems.first() else return ui.label("")
+  others = app.plan.problems.size - 1
+  more = if others == 0 { "" } else { " (+{others} more)" }
+  ui.label("{app.plan.describe(first)}{more}", style: Style { color: :red })
 }
 
 fn commands(edit app: App) {
@@ -44,6 +66,7 @@ fn commands(edit app: App) {
   if ui.is_pressed(:char('u'), help: "undo") { app.undo() }
   if ui.is_pressed(:char('t'), help: "thickness") { app.begin_entry(:thickness) }
   if ui.is_pressed(:char('k'), help: "K-factor") { app.begin_entry(:k_factor) }
+  if ui.is_pressed(:char('s'), help: "shortest") { app.begin_entry(:shortest_section) }
   if ui.is_pressed(:char('q'), help: "quit") { ui.quit() }
   ui.key_help()
 }
@@ -56,6 +79,7 @@ fn prompt(edit app: App) {
     :cell(:radius) => "Inside radius of bend {app.row + 1} (mm):"
     :thickness => "Thickness of the sheet (mm):"
     :k_factor => "K-factor (0 to 1):"
+    :shortest_section => "Shortest outside length that the tooling can bend (mm):"
   }
 
   var is_entered = false

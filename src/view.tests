@@ -20,9 +20,13 @@ fn run_keys(keys: Str) -> (App, tui.Frame) {
   (app, frame)
 }
 
-fn part_after(keys: Str) -> Part { run_keys(keys).0.part }
+fn part_after(keys: Str) -> Part { run_keys(keys).0.plan.part }
 fn screen_after(keys: Str) -> Text { run_keys(keys).1.text() }
-fn selected_after(keys: Str) -> Text { ui.highlighted_text(run_keys(keys).1).trim() }
+
+// The verdict is highlighted too, on a line below the table.
+fn selected_after(keys: Str) -> Text {
+  ui.highlighted_text(run_keys(keys).1).cut_last('\n').0.trim()
+}
 
 // Ignores how many spaces there are between words.
 fn shows(screen: Str, words: Str) -> Bool {
@@ -34,7 +38,7 @@ test "the table starts with a bracket" {
   expect shows(screen, "# Outside Angle Way Radius Mark")
   expect shows(screen, "1 50 90° up 1.5 48.70")
   expect shows(screen, "2 30")
-  expect shows(screen, "Cut 77.39 mm")
+  expect shows(screen, "READY TO CUT Flat length 77.39 mm")
 }
 
 test "the arrows and Tab go through the cells, and stop at the ends" {
@@ -50,7 +54,7 @@ test "typing replaces a cell, and moving on accepts it" {
   keys = "40\t45{right}3\rf{down}\r60\r"
   expect part_after(keys) == Part.new(40, [(Bend { angle: 45, direction: :down, radius: 3 }, 60)])
   expect part_after("40{down}60{up}70\r").sections == [70, 60]
-  expect shows(screen_after("100\r"), "Cut 127.39 mm")
+  expect shows(screen_after("100\r"), "Flat length 127.39 mm")
 }
 
 test "t and k set the material" {
@@ -67,7 +71,7 @@ test "a refused value stays open to be corrected, and changes nothing" {
 
 test "Esc or an empty entry keeps the old value" {
   (app, _) = run_keys(each("99{escape}", "\r\r"))
-  expect app.part == Part.bracket() and app.entry is none
+  expect app.plan.part == Part.bracket() and app.entry is none
 }
 
 test "letters that are typed into a value aren't commands" {
@@ -102,4 +106,17 @@ test "u takes back one change at a time" {
 
 test "a long table scrolls to the selected row" {
   expect shows(screen_after("{"a".repeat(60)}77\r"), "61 77 90° up 1.5")
+}
+
+test "a section that's too short is flagged until it or the tooling changes" {
+  screen = screen_after("8\r")
+  expect shows(screen, "!1 8 90°") and shows(screen, "DO NOT CUT Flat length 35.39 mm")
+  expect shows(screen, "Section 1 is too short for the tooling, which needs 10.00 mm.")
+  expect shows(screen_after("8\r{each("s8\r", "10\r", "u")}"), "READY TO CUT")
+}
+
+test "a part that can't be folded has no flat length or marks" {
+  screen = screen_after("2\r")
+  expect shows(screen, "!1 2 90° up 1.5 -") and not shows(screen, "Flat length")
+  expect shows(screen, "Section 1 has no room for its bends. It needs 3.00 mm. (+1 more)")
 }
