@@ -29,7 +29,7 @@ pub fn show(edit app: App) {
 
   row = ui.table_list("table", columns, rows.size, app.row, (row, column) => {
     heading = Heading.all[column]
-    color: tui.Color = if app.plan.is_flagged(row) { :red } else { :usual }
+    color: tui.Color = if is_flagged(app.plan, row) { :red } else { :usual }
     style = Style { color, reverse: row == app.row and heading.column == app.column }
     ui.label(rows[row][column], style: style, align: heading.align)
   })
@@ -59,10 +59,14 @@ pub fn handle_keys(edit app: App) {
   if ui.is_pressed(:char('f'), help: "flip") { app.flip_bend() }
 }
 
+fn is_flagged(plan: Plan, row: Size) -> Bool {
+  plan.is_flagged(:section(row)) or plan.is_flagged(:bend(row))
+}
+
 fn cell_text(plan: Plan, row: Size, heading: Heading) -> Text {
   next = plan.part.bends.get(row)
   match (heading, next) {
-    (:number, _) => if plan.is_flagged(row) { "!{row + 1}" } else { "{row + 1}" }
+    (:number, _) => if is_flagged(plan, row) { "!{row + 1}" } else { "{row + 1}" }
     (:outside, _) => length.entered_text(plan.part.sections[row])
     (_, none) => ""
     (:angle, some(turn)) => bend.angle_text(turn.angle)

@@ -1,7 +1,9 @@
 // All that's worked out from a part: its blank, its problems and whether it's ready to cut.
+import ./crossing { Crossing }
 import ./flat { Flat }
 import ./length
 import ./part { Part }
+import ./profile { Place }
 
 // Each case holds a section's index.
 pub type Problem = no_room_for_bends(Size) | too_short_for_tooling(Size)
@@ -16,11 +18,14 @@ pub type Plan {
   pub readonly part: Part,
   pub readonly blank: Flat?,
   pub readonly problems: List<Problem>,
+  pub readonly collision: Crossing?,
 }
   claim if @blank is some(cut) { flat.is_blank_for(cut, @part) }
   claim (@blank is none) == any i in 0..@part.sections.size { flat.straight(@part, i) < 0 }
   // Every problem that the part has is listed, and no other.
   claim every problem: Problem { @problems.has(problem) == has_problem(@part, problem) }
+  // A part that can't be folded at all has no profile to test.
+  claim @collision == if @blank is none { none } else { crossing.find(@part) }
 
 spec fn has_problem(part: Part, problem: Problem) -> Bool {
   match problem {
@@ -48,11 +53,13 @@ pub fn Plan.new(take part: Part) -> Plan {
     }
   }
 
-  Plan { blank: flat.unfold(part), part, problems }
+  blank = flat.unfold(part)
+  collision = if blank is none { none } else { crossing.find(part) }
+  Plan { part, blank, problems, collision }
 }
 
 pub fn Plan.is_ready(self) -> Bool {
-  claim if result { @blank is not none }
+  claim if result { @blank is not none and crossing.find(@part) is none }
   claim if result and @part.bends.size > 0 {
     every outside in @part.sections { outside >= @part.shortest_section }
   }
@@ -62,18 +69,26 @@ pub fn Plan.is_ready(self) -> Bool {
       and @problems.has(:too_short_for_tooling(i)) == has_problem(@part, :too_short_for_tooling(i))
   }
 
-  @problems.is_empty()
+  @problems.is_empty() and @collision is none
 }
 
 pub fn Plan.verdict(self) -> Str {
   if @is_ready() { "READY TO CUT" } else { "DO NOT CUT" }
 }
 
-pub fn Plan.is_flagged(self, section: Size) -> Bool {
-  @problems.any(problem => problem.section() == section)
+pub fn Plan.is_flagged(self, place: Place) -> Bool {
+  if @collision is some(pair) and (place == pair.first or place == pair.second) { return true }
+  place is :section(i) and @problems.any(problem => problem.section() == i)
 }
 
-pub fn Plan.describe(self, problem: Problem) -> Text {
+// Says why the part isn't ready, in a sentence for each reason.
+pub fn Plan.reasons(self) -> List<Text> {
+  too_short = @problems.map(problem => @describe(problem))
+  pair = @collision else return too_short
+  ["The profile crosses itself: {pair.second} runs into {pair.first}."] + too_short
+}
+
+fn Plan.describe(self, problem: Problem) -> Text {
   match problem {
     :no_room_for_bends(i) => {
       needed = length.minimum_text(flat.taken_by_bends(@part, i))

@@ -1,9 +1,6 @@
 import ./bend { Bend }
 
-fn messages(part: Part) -> List<Text> {
-  plan = Plan.new(part)
-  plan.problems.map(problem => plan.describe(problem))
-}
+fn reasons(part: Part) -> List<Text> { Plan.new(part).reasons() }
 
 test "a section as long as the tooling needs is ready, and a shorter one isn't" {
   expect Plan.new(Part.new(10, [(Bend {}, 10)])).verdict() == "READY TO CUT"
@@ -11,7 +8,7 @@ test "a section as long as the tooling needs is ready, and a shorter one isn't" 
   short = Plan.new(Part.new(9.999999, [(Bend {}, 50), (Bend {}, 8)]))
   expect short.problems == [:too_short_for_tooling(0), :too_short_for_tooling(2)]
   expect short.verdict() == "DO NOT CUT" and short.blank is not none
-  expect short.is_flagged(0) and not short.is_flagged(1)
+  expect short.is_flagged(:section(0)) and not short.is_flagged(:section(1))
 }
 
 test "the tooling doesn't matter to a part with no bends" {
@@ -21,7 +18,14 @@ test "the tooling doesn't matter to a part with no bends" {
 test "the length that a message asks for is enough" {
   // This bend needs 12.414 mm, which would round down.
   wide = Bend { angle: 60, radius: 20.002 }
-  expect messages(Part.new(12.41, [(wide, 50)]))
+  expect reasons(Part.new(12.41, [(wide, 50)]))
     == ["Section 1 has no room for its bends. It needs 12.42 mm."]
-  expect messages(Part.new(12.42, [(wide, 50)])).is_empty()
+  expect reasons(Part.new(12.42, [(wide, 50)])).is_empty()
+}
+
+test "a profile that crosses itself isn't ready, and both places are flagged" {
+  looped = Plan.new(Part.new(50, [(Bend {}, 30), (Bend {}, 30), (Bend {}, 50)]))
+  expect looped.verdict() == "DO NOT CUT"
+  expect looped.reasons() == ["The profile crosses itself: section 4 runs into section 1."]
+  expect [0, 1, 2, 3].map(i => looped.is_flagged(:section(i))) == [true, false, false, true]
 }

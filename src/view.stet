@@ -55,10 +55,11 @@ fn message(app: App) {
     return ui.label(app.warning, style: Style { color: :yellow })
   }
 
-  first = app.plan.problems.first() else return ui.label("")
-  others = app.plan.problems.size - 1
+  reasons = app.plan.reasons()
+  first = reasons.first() else return ui.label("")
+  others = reasons.size - 1
   more = if others == 0 { "" } else { " (+{others} more)" }
-  ui.label("{app.plan.describe(first)}{more}", style: Style { color: :red })
+  ui.label("{first}{more}", style: Style { color: :red })
 }
 
 fn commands(edit app: App) {

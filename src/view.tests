@@ -120,3 +120,12 @@ test "a part that can't be folded has no flat length or marks" {
   expect shows(screen, "!1 2 90° up 1.5 -") and not shows(screen, "Flat length")
   expect shows(screen, "Section 1 has no room for its bends. It needs 3.00 mm. (+1 more)")
 }
+
+test "a part stops being ready as soon as it crosses itself" {
+  open_box = "aa{down}20\r"
+  expect shows(screen_after(open_box), "READY TO CUT")
+
+  screen = screen_after("{open_box}{up}30\r{down}60\r")
+  expect shows(screen, "DO NOT CUT") and shows(screen, "section 4 runs into section 1")
+  expect shows(screen, "!1 50") and shows(screen, "!4 60")
+}

@@ -1,0 +1,89 @@
+// Finds where a folded profile would pass through itself.
+//
+// Each piece is wrapped in a convex hull, and two hulls are apart if their shadows on some axis
+// are. A curve's hull is larger than the curve, so where hulls overlap the curve is halved until
+// they come apart or the difference is too small to matter. A doubt can then only cause a false
+// alarm, and never a miss. Pieces that join end to end only touch, so they need no special case.
+import ./part { Part }
+import ./profile { Piece, Place, Point, unit_vector }
+
+// Metal may overlap by this many millimeters, so that rounding can't turn a touch into a crossing.
+const max_overlap = 0.0005
+
+// Two hulls this close to their curves can't add up to `max_overlap` between them.
+const max_slack = max_overlap / 4.0
+
+pub data Crossing { first: Place, second: Place }
+
+// `axes` has the normal of each side, and `slack` is how far the hull strays from the metal.
+type Hull { piece: Piece, corners: [Point; 5], axes: [Point; 5], slack: F64 }
+
+// A curve's hull has its two ends, the chord of its inside, and the two tangents of its outside.
+fn Hull.new(piece: Piece) -> Hull {
+  half = piece.thickness / 2.0
+  sweep = piece.turn.abs()
+  slack = if sweep == 0.0 {
+    0.0
+  } else {
+    (piece.length / sweep + half) * (1.0 / (sweep / 2.0).cos() - 1.0)
+  }
+
+  corners = [
+    piece.point_at(0.0, half),
+    piece.point_at(0.0, -half),
+    piece.point_at(1.0, half),
+    piece.point_at(1.0, -half),
+    piece.point_at(0.5, -piece.turn.sign() * (half + slack)),
+  ]
+  (start, end) = (unit_vector(piece.heading), unit_vector(piece.heading_at(1.0)))
+  chord = unit_vector(piece.heading_at(0.5))
+  axes = [start, end, start.perpendicular(), end.perpendicular(), chord.perpendicular()]
+  Hull { piece, corners, axes, slack }
+}
+
+fn Hull.shadow(self, axis: Point) -> (F64, F64) {
+  var low = F64.infinity(), high = -F64.infinity()
+  for corner in @corners {
+    (low, high) = (min(low, corner.dot(axis)), max(high, corner.dot(axis)))
+  }
+
+  (low, high)
+}
+
+fn are_apart_along(a: Hull, b: Hull, axis: Point) -> Bool {
+  (a_low, a_high) = a.shadow(axis)
+  (b_low, b_high) = b.shadow(axis)
+  min(a_high - b_low, b_high - a_low) <= max_overlap
+}
+
+fn overlap(a: Hull, b: Hull) -> Bool {
+  if a.axes.any(axis => are_apart_along(a, b, axis)) { return false }
+  if b.axes.any(axis => are_apart_along(a, b, axis)) { return false }
+  if max(a.slack, b.slack) <= max_slack { return true }
+
+  (looser, tighter) = if a.slack > b.slack { (a, b) } else { (b, a) }
+  [first, second] = looser.piece.halves()
+  overlap(Hull.new(first), tighter) or overlap(Hull.new(second), tighter)
+}
+
+// Returns the first piece that runs into an earlier one, and that earlier one.
+pub fn find(part: Part) -> Crossing? {
+  first_overlap(profile.fold(part).map(piece => Hull.new(piece)))
+}
+
+fn first_overlap(hulls: [Hull]) -> Crossing? {
+  // No pair of pieces is left out.
+  claim (result is none) == every later in 0..hulls.size {
+    every earlier in 0..later { not overlap(hulls[earlier], hulls[later]) }
+  }
+
+  for later in 0..hulls.size {
+    for earlier in 0..later {
+      if overlap(hulls[earlier], hulls[later]) {
+        return Crossing { first: hulls[earlier].piece.place, second: hulls[later].piece.place }
+      }
+    }
+  }
+
+  none
+}

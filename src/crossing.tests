@@ -1,0 +1,148 @@
+import vectors { vec2 }
+import ./bend { Angle, Bend, Direction }
+import ./flat
+import ./length { Dimension }
+import ./part { OutsideLength }
+
+// Every bend is the same. The sheet is 1.5 thick.
+fn coil(sections: List<OutsideLength>, bend: Bend = Bend {}) -> Part {
+  Part.new(sections[0], sections[1..].map(outside => (bend, outside)))
+}
+
+test "a loop crosses, and a spiral doesn't" {
+  expect find(coil([50, 30, 30, 50])) == Crossing { first: :section(0), second: :section(3) }
+  expect find(coil([50, 45, 40, 35, 30, 25, 20])) is none
+}
+
+test "a tube may close, but the thickness counts" {
+  // The last side stops on top of the first. Their center lines are still 0.75 apart.
+  expect find(coil([40, 40, 40, 38.5])) is none
+  expect find(coil([40, 40, 40, 38.501])) is not none
+}
+
+test "a closed hem only touches" {
+  expect find(coil([50, 10], Bend { angle: 180, radius: 0, direction: each(:up, :down) })) is none
+}
+
+test "a hem that folds back into itself crosses" {
+  expect find(coil([50, 20, 10], Bend { angle: 180, radius: 0 })) is not none
+}
+
+test "a hem may wrap tightly around another, curve against curve" {
+  inner = (Bend { angle: 180, radius: 0 }, OutsideLength(20))
+  fits = Part.new(10, [
+    inner,
+    (Bend { angle: 180, radius: 0.75 }, 21.5),
+    (Bend { angle: 180, radius: 1.5 }, 10),
+  ])
+  expect find(fits) is none
+
+  var tight = fits
+  tight.set_section(2, 21.499)
+  expect find(tight) is not none
+}
+
+test "a ring may close, but not lap itself, at any size" {
+  radius: Dimension = each(0, 10, 40_000)
+  half = Bend { angle: 180, radius }
+  outside = OutsideLength(radius + 1.5)
+  across = OutsideLength(outside * 2)
+  expect find(coil([outside, across, outside], half)) is none
+  expect find(coil([outside, across, across, outside], half)) is not none
+  expect find(coil([outside, across, OutsideLength(outside + 0.001)], half)) is not none
+}
+
+test "an edge may sit in the hollow of a curve" {
+  // The last bend is centered on (9, 9.75), and curls around the reference edge. That edge's
+  // lower corner, (0, -0.75), is 13.83 from the center: past the curve's chord, but not its face.
+  around: List<(Bend, OutsideLength)> = [(Bend {}, 26), (Bend {}, 46.5)]
+  curl = Bend { angle: 180, radius: 14 }
+  expect find(Part.new(40, around + [(curl, 16)])) is none
+
+  // A little more of the first section reaches the face.
+  longer = Part.new(40.3, around + [(curl, 16)])
+  expect find(longer) == Crossing { first: :section(0), second: :bend(2) }
+}
+
+type Small = Int where 0 <= it <= 12
+type FoldCount = Int where 0 <= it <= 5
+type Eighths = Int where 1 <= it <= 8
+
+// A bend and the straight after it, small enough that parts often run into themselves.
+data Fold { eighths: Eighths, is_down: Bool, radius: Small, straight: Small }
+
+fn Fold.bend(self) -> Bend {
+  direction: Direction = if @is_down { :down } else { :up }
+  Bend { angle: Angle(Angle(22.5) * @eighths), direction, radius: Dimension(@radius) }
+}
+
+// Each section is given its straight, and room for its bends.
+fn part_of(folds: [Fold]) -> Part {
+  var part = Part.new(1, folds.map(fold => (fold.bend(), OutsideLength(1))))
+  for i in 0..part.sections.size {
+    straight = if i == 0 { 10 } else { folds[i - 1].straight }
+    taken = Int(flat.taken_by_bends(part, i) / length.exact(1)) + 1
+    part.set_section(i, OutsideLength(taken + straight))
+  }
+
+  part
+}
+
+// A slow model that shares no geometry with the code. It walks down the middle of the metal in
+// small steps, and returns each point with how far along it is.
+fn walk(part: Part) -> List<(Point, F64)> {
+  var trail = List<(Point, F64)>(), at: Point = vec2(0.0, 0.0), heading = 0.0, along = 0.0
+  for i in 0..part.sections.size {
+    var stretches: List<(F64, F64)> = [(length.to_mm(flat.straight(part, i)), 0.0)]
+    if part.bends.get(i) is some(bend) {
+      turn = F64(bend.angle).to_radians()
+      stretches.push(
+        (turn * (F64(bend.radius) + 0.75), if bend.direction is :up { turn } else { -turn })
+      )
+    }
+
+    for (distance, turn) in stretches {
+      steps = (distance / 0.1).ceil()
+      for _ in 0..steps.to_int_clamped() {
+        mean = heading + turn / steps / 2.0
+        at += vec2(mean.cos(), mean.sin()) * (distance / steps)
+        (heading, along) = (heading + turn / steps, along + distance / steps)
+        trail.push((at, along))
+      }
+    }
+  }
+
+  trail
+}
+
+// How close the middle of the metal comes to a part of itself that's more than a hem's curve away.
+// With `margin`, that much of each end is left out.
+fn closest_approach(part: Part, margin: F64) -> F64 {
+  trail = walk(part)
+  total = trail[trail.size - 1].1
+  inner = trail.filter(step => margin <= step.1 <= total - margin)
+  var closest = F64.infinity()
+  for i, (a, a_along) in inner {
+    for (b, b_along) in inner[..i] {
+      if a_along - b_along > 2.4 { closest = min(closest, (a - b).length()) }
+    }
+  }
+
+  closest
+}
+
+test "it agrees with a walk along the metal" (folds: [Fold; 5], count: FoldCount) {
+  part = part_of(folds[..count])
+
+  // The sheet is 1.5 thick, and the walk is good to about a step.
+  if find(part) is none {
+    expect closest_approach(part, margin: 0.75) > 1.49
+  } else {
+    expect closest_approach(part, margin: 0.0) < 1.7
+  }
+}
+
+test "a part crosses or not, whichever way it's mirrored" (folds: List<Fold>) {
+  mirrored = folds.map(fold => Fold { ..fold, is_down: not fold.is_down })
+  expect (find(part_of(folds)) is none) == (find(part_of(mirrored)) is none)
+}
