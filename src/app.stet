@@ -2,6 +2,7 @@
 import ./bend { Bend }
 import ./part { Part }
 import ./plan { Plan }
+import ./profile { Place }
 import ./typed
 
 // The cells of a row that can be typed in.
@@ -30,6 +31,10 @@ pub type App {
   claim @column is :outside or @row < @plan.part.bends.size
 
 pub fn App.new(take part: Part) -> App { App { plan: Plan.new(part) } }
+
+pub fn App.selected_place(self) -> Place {
+  if @column is :outside { :section(@row) } else { :bend(@row) }
+}
 
 // Selects the nearest cell that exists.
 pub fn App.select(edit self, row: Size, column: Column) {

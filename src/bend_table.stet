@@ -6,13 +6,13 @@ import ./bend
 import ./length
 import ./plan { Plan }
 
-table Heading | title: Str | align: ui.Align | column: Column? {
-  number      | "#"        | :right          | none
-  outside     | "Outside"  | :right          | :outside
-  angle       | "Angle"    | :right          | :angle
-  way         | "Way"      | :left           | none
-  radius      | "Radius"   | :right          | :radius
-  mark        | "Mark"     | :right          | none
+table Heading | title: Str | min_width: Size | align: ui.Align | column: Column? {
+  number      | "#"        | 2               | :right          | none
+  outside     | "Outside"  | 7               | :right          | :outside
+  angle       | "Angle"    | 5               | :right          | :angle
+  way         | "Way"      | 4               | :left           | none
+  radius      | "Radius"   | 6               | :right          | :radius
+  mark        | "Mark"     | 6               | :right          | none
 }
 
 pub fn show(edit app: App) {
@@ -21,21 +21,28 @@ pub fn show(edit app: App) {
   })
 
   // A column is as wide as its widest cell, so that no digit is cut off.
+  widths = Heading.all.map(heading => {
+    max(rows.map(cells => cells[Int(heading)].char_count()).max() else 0, heading.min_width)
+  })
+
   columns = Heading.all.map(heading => {
-    widest = rows.map(cells => cells[Int(heading)].char_count()).max() else 0
-    width = max(widest, heading.title.size)
-    ui.TableColumn { title: heading.title, width: :fixed(width), align: heading.align }
+    width: ui.Length = :fixed(widths[Int(heading)])
+    ui.TableColumn { title: heading.title, width, align: heading.align }
   })
 
-  row = ui.table_list("table", columns, rows.size, app.row, (row, column) => {
-    heading = Heading.all[column]
-    color: tui.Color = if is_flagged(app.plan, row) { :red } else { :usual }
-    style = Style { color, reverse: row == app.row and heading.column == app.column }
-    ui.label(rows[row][column], style: style, align: heading.align)
-  })
+  // Besides the columns, there are the gaps between them, a scrollbar and two borders.
+  width = widths.sum() + (widths.size - 1) + 3
+  ui.panel("Sections and bends", width: :fixed(width), () => {
+    row = ui.table_list("table", columns, rows.size, app.row, (row, column) => {
+      heading = Heading.all[column]
+      color: tui.Color = if is_flagged(app.plan, row) { :red } else { :usual }
+      style = Style { color, reverse: row == app.row and heading.column == app.column }
+      ui.label(rows[row][column], style: style, align: heading.align)
+    })
 
-  // A value that's being typed belongs to the selected row, so a click mustn't move it.
-  if app.entry is none { app.select(row, app.column) }
+    // A value that's being typed belongs to the selected row, so a click mustn't move it.
+    if app.entry is none { app.select(row, app.column) }
+  })
 }
 
 pub fn step_for(event: Event) -> Step? {

@@ -6,6 +6,7 @@ import ./bend
 import ./bend_table
 import ./length
 import ./plan { Plan }
+import ./sketch
 
 // The table highlights one cell itself, so its row is only made bold.
 pub const theme = ui.Theme {
@@ -24,7 +25,13 @@ pub fn show(edit app: App) {
   })
 
   settings(app)
-  ui.panel("Sections and bends", height: :fill, () => bend_table.show(edit app))
+  ui.row(height: :fill, () => {
+    bend_table.show(edit app)
+    ui.panel("Side view", width: :fill, () => {
+      ui.canvas((edit frame) => sketch.draw(edit frame, app.plan, app.selected_place()))
+    })
+  })
+
   verdict(app.plan)
   message(app)
   if app.entry is none { commands(edit app) } else { prompt(edit app) }
