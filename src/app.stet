@@ -1,5 +1,6 @@
 // The state of the interface, and what a member can do to it. It knows nothing about the screen.
-import ./bend { Bend }
+import ./bend { Bend, Material }
+import ./calibration_form { Form }
 import ./part { Part }
 import ./plan { Plan }
 import ./profile { Place }
@@ -22,6 +23,7 @@ pub type App {
   pub readonly row: Size = 0,
   pub readonly column: Column = :outside,
   pub entry: Entry? = none,
+  pub test_bend: Form? = none,
   earlier: List<Frozen<Part>> = [],
   // Why the last thing that was tried didn't happen.
   pub warning: Text = "",
@@ -82,8 +84,8 @@ fn with_entry(take part: Part, row: Size, entry: Entry) -> Part {
     :cell(:outside) => part.set_section(row, typed.outside_length(text))
     :cell(:angle) => part.set_bend(row, Bend { ..part.bends[row], angle: typed.angle(text) })
     :cell(:radius) => part.set_bend(row, Bend { ..part.bends[row], radius: typed.dimension(text) })
-    :thickness => part.material.thickness = typed.thickness(text)
-    :k_factor => part.material.k_factor = typed.k_factor(text)
+    :thickness => part.material = part.material.with_thickness(typed.thickness(text))
+    :k_factor => part.material = part.material.with_k_factor(typed.k_factor(text))
     :shortest_section => part.shortest_section = typed.dimension(text)
   }
 
@@ -112,6 +114,12 @@ pub fn App.remove_section(edit self) {
   var shorter = @plan.part
   shorter.remove(@row)
   @change(shorter)
+}
+
+pub fn App.set_material(edit self, material: Material) {
+  var changed = @plan.part
+  changed.material = material
+  @change(changed)
 }
 
 pub fn App.undo(edit self) {

@@ -20,7 +20,25 @@ pub type Thickness = Dimension where it >= 0.01
 pub type Ratio = Decimal(12)
 pub type KFactor = Ratio where 0 <= it <= 1
 
-pub data Material { thickness: Thickness = 1.5, k_factor: KFactor = 0.44 }
+pub data Material {
+  thickness: Thickness = 1.5,
+  k_factor: KFactor = 0.44,
+  // Whether the K-factor came from a test bend in sheet of this thickness.
+  is_calibrated: Bool = false,
+}
+
+// The K-factor is kept as the best guess there is, but a test bend only vouches for its own sheet.
+pub fn Material.with_thickness(self, thickness: Thickness) -> Material {
+  Material { ..self, thickness, is_calibrated: @is_calibrated and thickness == @thickness }
+}
+
+pub fn Material.with_k_factor(self, k_factor: KFactor) -> Material {
+  Material { ..self, k_factor, is_calibrated: false }
+}
+
+pub fn Material.k_factor_text(self) -> Text {
+  "{F64(@k_factor).to_fixed(3)} ({if @is_calibrated { "calibrated" } else { "assumed" }})"
+}
 
 pub fn Bend.radians(self) -> F64 { F64(@angle).to_radians() }
 
@@ -44,8 +62,6 @@ pub fn allowance(bend: Bend, material: Material) -> Length {
 }
 
 pub fn angle_text(angle: Angle) -> Text { "{angle.text().without_trailing_zeros()}°" }
-
-pub fn k_factor_text(k_factor: KFactor) -> Text { F64(k_factor).to_fixed(3) }
 
 expect angle_text(90) == "90°"
 expect angle_text(22.5) == "22.5°"

@@ -12,7 +12,8 @@ pub fn dimension(text: Str) -> Dimension {
 }
 
 pub fn outside_length(text: Str) -> OutsideLength {
-  OutsideLength.of(dimension(text)) else fail Refusal { message: "A section can't be 0 long." }
+  OutsideLength.of(dimension(text))
+    else fail Refusal { message: "That length has to be more than 0." }
 }
 
 pub fn thickness(text: Str) -> Thickness {

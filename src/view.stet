@@ -1,12 +1,14 @@
 // What the screen shows, and what each key does.
 import extra/term_ui as ui
-import extra/tui { Style }
+import extra/tui { Run, Style }
 import ./app { App }
-import ./bend
 import ./bend_table
+import ./calibration_form { Form }
 import ./length
 import ./plan { Plan }
 import ./sketch
+
+const hint = "Move with the arrows or Tab, and type a number to change the highlighted cell."
 
 // The table highlights one cell itself, so its row is only made bold.
 pub const theme = ui.Theme {
@@ -20,6 +22,7 @@ pub fn show(edit app: App) {
   // The keys that move are taken first, so that they work while a value is being typed too.
   ui.intercept_keys(event => {
     app.warning.clear()
+    if app.test_bend is not none { return false }
     app.move(bend_table.step_for(event) else return false)
     true
   })
@@ -35,15 +38,22 @@ pub fn show(edit app: App) {
   verdict(app.plan)
   message(app)
   if app.entry is none { commands(edit app) } else { prompt(edit app) }
+  calibration(edit app)
 }
 
+// Each setting comes after the key that changes it.
 fn settings(app: App) {
-  material = app.plan.part.material
-  ui.row(gap: 3, () => {
-    ui.label("Thickness {length.entered_text(material.thickness)} mm")
-    ui.label("K-factor {bend.k_factor_text(material.k_factor)}")
-    ui.label("Shortest section {length.entered_text(app.plan.part.shortest_section)} mm")
+  part = app.plan.part
+  ui.row(gap: 2, () => {
+    setting("t", "Thickness {length.entered_text(part.material.thickness)} mm")
+    setting("k", "K-factor {part.material.k_factor_text()}")
+    setting("s", "Shortest section {length.entered_text(part.shortest_section)} mm")
   })
+}
+
+fn setting(key: Str, text: Str) {
+  key_run = Run { text: key, style: Style { color: :cyan, bold: true } }
+  ui.styled_text([key_run, Run { text: " {text}" }], wraps: false)
 }
 
 fn verdict(plan: Plan) {
@@ -56,14 +66,14 @@ fn verdict(plan: Plan) {
   })
 }
 
-// One line, for a warning or else the first of the part's problems.
+// One line, for a warning or else the first of the part's problems, or else a hint.
 fn message(app: App) {
   if not app.warning.is_empty() {
     return ui.label(app.warning, style: Style { color: :yellow })
   }
 
   reasons = app.plan.reasons()
-  first = reasons.first() else return ui.label("")
+  first = reasons.first() else return ui.label(hint, style: Style { dim: true })
   others = reasons.size - 1
   more = if others == 0 { "" } else { " (+{others} more)" }
   ui.label("{first}{more}", style: Style { color: :red })
@@ -72,9 +82,10 @@ fn message(app: App) {
 fn commands(edit app: App) {
   bend_table.handle_keys(edit app)
   if ui.is_pressed(:char('u'), help: "undo") { app.undo() }
-  if ui.is_pressed(:char('t'), help: "thickness") { app.begin_entry(:thickness) }
-  if ui.is_pressed(:char('k'), help: "K-factor") { app.begin_entry(:k_factor) }
-  if ui.is_pressed(:char('s'), help: "shortest") { app.begin_entry(:shortest_section) }
+  if ui.is_pressed(:char('t')) { app.begin_entry(:thickness) }
+  if ui.is_pressed(:char('k')) { app.begin_entry(:k_factor) }
+  if ui.is_pressed(:char('s')) { app.begin_entry(:shortest_section) }
+  if ui.is_pressed(:char('c'), help: "calibrate") { app.test_bend = Form.new(app.plan.part) }
   if ui.is_pressed(:char('q'), help: "quit") { ui.quit() }
   ui.key_help()
 }
@@ -100,4 +111,15 @@ fn prompt(edit app: App) {
 
   if is_entered { _ = app.accept_entry() }
   if ui.is_pressed(:escape) { app.entry = none }
+}
+
+fn calibration(edit app: App) {
+  edit form = app.test_bend else return
+  match calibration_form.show(edit form, app.plan.part.material.thickness) {
+    :open => return
+    :canceled => {}
+    :calibrated(material) => app.set_material(material)
+  }
+
+  app.test_bend = none
 }

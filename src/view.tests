@@ -129,3 +129,36 @@ test "a part stops being ready as soon as it crosses itself" {
   expect shows(screen, "DO NOT CUT") and shows(screen, "section 4 runs into section 1")
   expect shows(screen, "!1 50") and shows(screen, "!4 60")
 }
+
+// The bracket's own bend, made in a strip that was 77.2 long.
+const calibrating = "c77.2\r50\r30\r"
+
+test "a test bend calibrates the table" {
+  expect shows(screen_after(calibrating), "K-factor 0.358 (calibrated)")
+  expect part_after(calibrating) == Part.bracket()
+
+  screen = screen_after("{calibrating}\r\r")
+  expect shows(screen, "K-factor 0.358 (calibrated)") and shows(screen, "Flat length 77.20 mm")
+  expect not shows(screen, "test bend")
+  expect part_after("{calibrating}\r\ru") == Part.bracket()
+}
+
+test "a test bend can have its own angle and radius" {
+  expect shows(screen_after("c78.7\r50\r30\r60\r2"), "K-factor 0.412 (calibrated)")
+}
+
+test "a test bend that's canceled or refused changes nothing" {
+  (app, _) = run_keys("{calibrating}{escape}")
+  expect app.plan.part == Part.bracket() and app.test_bend is none
+
+  keys = "c90\t50{down}30\r\r\r"
+  expect part_after(keys) == Part.bracket() and shows(screen_after(keys), "K-factor above 1")
+  expect shows(screen_after("c77\rabc\r30"), "First leg, outside: Type a length")
+  expect shows(screen_after("c\r\r\r\r\r"), "Fill in the three lengths")
+}
+
+test "another thickness or a typed K-factor is no longer calibrated" {
+  expect shows(screen_after("{calibrating}\r\rt2\r"), "K-factor 0.358 (assumed)")
+  expect shows(screen_after("{calibrating}\r\rk.4\r"), "K-factor 0.400 (assumed)")
+  expect shows(screen_after("{calibrating}\r\rt1.5\r"), "K-factor 0.358 (calibrated)")
+}

@@ -1,0 +1,113 @@
+// The dialog in which a member enters a test bend.
+import extra/term_ui as ui
+import extra/tui { Style }
+import ./bend { Bend, Material, Thickness }
+import ./calibration { TestBend }
+import ./length
+import ./part { Part }
+import ./typed { Refusal }
+
+table Question | title: Str {
+  blank        | "Strip's length before bending"
+  first_leg    | "First leg, outside"
+  second_leg   | "Second leg, outside"
+  angle        | "Angle, in degrees from flat"
+  radius       | "Inside radius"
+}
+
+// `answers` has what's typed for each Question, in order. An angle or a radius that's left blank is
+// taken from `suggested`.
+pub type Form { answers: [Text; 5], suggested: Bend }
+
+pub type Outcome = open | canceled | calibrated(Material)
+
+// It suggests the part's first bend, since a test is best made with the same tooling.
+pub fn Form.new(part: Part) -> Form {
+  suggested = part.bends.first() else Bend { radius: part.material.thickness }
+  Form { answers: ["", "", "", "", ""], suggested }
+}
+
+fn Form.placeholder(self, question: Question) -> Text {
+  match question {
+    :blank | :first_leg | :second_leg => "?"
+    :angle => bend.angle_text(@suggested.angle)
+    :radius => length.entered_text(@suggested.radius)
+  }
+}
+
+// Returns none if the line is blank.
+fn Form.answer<T: Owned>(self, question: Question, parse: fn(Str) -> T fails Refusal) -> T? {
+  text = @answers[Int(question)]
+  if text.is_blank() { return none }
+  parse(text) catch refusal {
+    fail Refusal { message: "{question.title}: {refusal.message}" }
+  }
+}
+
+// Returns none until the three lengths are filled in.
+fn Form.material(self, thickness: Thickness) -> Material? {
+  strip = TestBend {
+    blank: try @answer(:blank, typed.outside_length),
+    first_leg: try @answer(:first_leg, typed.outside_length),
+    second_leg: try @answer(:second_leg, typed.outside_length),
+    bend: Bend {
+      angle: @answer(:angle, typed.angle) else @suggested.angle,
+      radius: @answer(:radius, typed.dimension) else @suggested.radius,
+    },
+  }
+
+  calibration.calibrate(strip, thickness) catch reason { fail Refusal { message: reason.message } }
+}
+
+pub fn show(edit form: Form, thickness: Thickness) -> Outcome {
+  var outcome: Outcome = :open
+  ui.dialog("calibration", "Calibrate from a test bend", width: :fixed(60), gap: 1, () => {
+    sheet = "{length.entered_text(thickness)} mm sheet"
+    ui.text("Measure a strip of your {sheet}, bend it once, and measure it again in mm.")
+    is_submitted = questions(edit form)
+    material = preview(form, thickness)
+    if is_submitted and material is some(found) { outcome = :calibrated(found) }
+    if ui.is_pressed(:escape) { outcome = :canceled }
+    ui.label("Enter on the last line applies it. Esc cancels.", style: Style { dim: true })
+  })
+
+  outcome
+}
+
+// Returns true when Enter is pressed on the last one.
+fn questions(edit form: Form) -> Bool {
+  var is_submitted = false
+  ui.column(() => {
+    for i, question in Question.all {
+      ui.row(gap: 1, () => {
+        ui.label(question.title, width: :fixed(30))
+        placeholder = form.placeholder(question)
+        if ui.text_input(question.name, edit form.answers[i], placeholder: placeholder) {
+          if Question.all.get(i + 1) is some(next) {
+            ui.focus(next.name)
+          } else {
+            is_submitted = true
+          }
+        }
+      })
+    }
+  })
+
+  is_submitted
+}
+
+// Shows the K-factor that the answers give, or why they don't give one.
+fn preview(form: Form, thickness: Thickness) -> Material? {
+  material = form.material(thickness) catch refusal {
+    ui.text(refusal.message, style: Style { color: :yellow })
+    return none
+  }
+
+  if material is some(found) {
+    ui.label("K-factor {found.k_factor_text()}", style: Style { color: :green, bold: true })
+  } else {
+    ui.label("Fill in the three lengths to see the K-factor.")
+  }
+
+  material
+}
