@@ -17,13 +17,14 @@ pub type Field = cell(Column) | thickness | k_factor | shortest_section
 // A value that's being typed. The part doesn't change until it's accepted.
 pub data Entry { field: Field, text: Text }
 
+pub type Mode = browsing | typing(Entry) | calibrating(Form) | reading_list
+
 pub type App {
   pub readonly plan: Plan,
   // A row of the table has a section and the bend that follows it.
   pub readonly row: Size = 0,
   pub readonly column: Column = :outside,
-  pub entry: Entry? = none,
-  pub test_bend: Form? = none,
+  pub mode: Mode = :browsing,
   earlier: List<Frozen<Part>> = [],
   // Why the last thing that was tried didn't happen.
   pub warning: Text = "",
@@ -58,13 +59,15 @@ pub fn App.move(edit self, step: Step) {
   }
 }
 
-pub fn App.begin_entry(edit self, field: Field, text: Str = "") { @entry = Entry { field, text } }
+pub fn App.begin_entry(edit self, field: Field, text: Str = "") {
+  @mode = :typing(Entry { field, text })
+}
 
 // Returns false if the value is refused. It then stays open, to be corrected.
 pub fn App.accept_entry(edit self) -> Bool {
   claim result or @plan.part == old @plan.part
 
-  entry = @entry else return true
+  :typing(entry) = @mode else return true
   if not entry.text.is_blank() {
     changed = with_entry(@plan.part, @row, entry) catch refusal {
       @warning = refusal.message
@@ -74,7 +77,7 @@ pub fn App.accept_entry(edit self) -> Bool {
     @change(changed)
   }
 
-  @entry = none
+  @mode = :browsing
   true
 }
 

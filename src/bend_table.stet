@@ -41,7 +41,7 @@ pub fn show(edit app: App) {
     })
 
     // A value that's being typed belongs to the selected row, so a click mustn't move it.
-    if app.entry is none { app.select(row, app.column) }
+    if app.mode is :browsing { app.select(row, app.column) }
   })
 }
 

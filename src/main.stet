@@ -1,12 +1,13 @@
 // bendtable
 //
-// Shows the bend table on the terminal until the member quits.
+// Shows the bend table on the terminal until the member quits, and then prints the marking list.
 import cli
 import io
 import screen_io { ScreenIo }
 import terminal
 import extra/term_ui as ui
 import ./app { App }
+import ./marking_list
 import ./part { Part }
 import ./view
 
@@ -38,9 +39,10 @@ fn main() -> u8 {
     return io.report(1, "bendtable: can't use the terminal: {e}")
   }
 
-  // Save the user's work however it ended, but act on what they chose only after a quit.
-  match ending {
-    :quit => 0
-    :interrupted => 130  // as a shell reports Ctrl-C
+  if ending is :interrupted { return 130 }  // as a shell reports Ctrl-C
+  io.write_stdout(marking_list.text(app.plan)) catch e {
+    return io.report(1, "bendtable: can't print the marking list: {e}")
   }
+
+  0
 }

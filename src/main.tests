@@ -10,18 +10,18 @@ with Env = FakeEnv.new(),
   Stdout, Console = FakeStdout.new(),
   Terminal = FakeTerminal.new()
 
-test "q quits, and the terminal is put back" {
+test "q puts the terminal back and prints the marking list" {
   // If the q were lost, the program would rightly keep running.
   run_as_written()
   Stdin.after(2s, "q")
   expect main() == 0 and Terminal.mode is :normal
-  expect Stdout.out.contains("Outside")
+  expect Stdout.out.contains("Side view") and Stdout.out.contains("Flat length: 77.39 mm")
 }
 
 test "Ctrl-C isn't a success" {
   run_as_written()
   Stdin.after(1s, "\x03")
-  expect main() == 130
+  expect main() == 130 and not Stdout.out.contains("Centerline")
 }
 
 test "the terminal is put back after SIGTERM" {

@@ -5,6 +5,7 @@ import ./app { App }
 import ./bend_table
 import ./calibration_form { Form }
 import ./length
+import ./marking_list
 import ./plan { Plan }
 import ./sketch
 
@@ -22,10 +23,12 @@ pub fn show(edit app: App) {
   // The keys that move are taken first, so that they work while a value is being typed too.
   ui.intercept_keys(event => {
     app.warning.clear()
-    if app.test_bend is not none { return false }
+    if app.mode is not :browsing | :typing(_) { return false }
     app.move(bend_table.step_for(event) else return false)
     true
   })
+
+  if app.mode is :reading_list { return list_screen(edit app) }
 
   settings(app)
   ui.row(height: :fill, () => {
@@ -37,8 +40,11 @@ pub fn show(edit app: App) {
 
   verdict(app.plan)
   message(app)
-  if app.entry is none { commands(edit app) } else { prompt(edit app) }
-  calibration(edit app)
+  match app.mode {
+    :browsing | :reading_list => commands(edit app)
+    :typing(_) => prompt(edit app)
+    :calibrating(_) => calibration(edit app)
+  }
 }
 
 // Each setting comes after the key that changes it.
@@ -85,13 +91,17 @@ fn commands(edit app: App) {
   if ui.is_pressed(:char('t')) { app.begin_entry(:thickness) }
   if ui.is_pressed(:char('k')) { app.begin_entry(:k_factor) }
   if ui.is_pressed(:char('s')) { app.begin_entry(:shortest_section) }
-  if ui.is_pressed(:char('c'), help: "calibrate") { app.test_bend = Form.new(app.plan.part) }
+  if ui.is_pressed(:char('c'), help: "calibrate") {
+    app.mode = :calibrating(Form.new(app.plan.part))
+  }
+
+  if ui.is_pressed(:char('m'), help: "marks") { app.mode = :reading_list }
   if ui.is_pressed(:char('q'), help: "quit") { ui.quit() }
   ui.key_help()
 }
 
 fn prompt(edit app: App) {
-  edit entry = app.entry else return
+  if edit app.mode is not :typing(entry) { return }
   question = match entry.field {
     :cell(:outside) => "Outside length of section {app.row + 1} (mm):"
     :cell(:angle) => "Angle of bend {app.row + 1} (degrees from flat):"
@@ -110,16 +120,28 @@ fn prompt(edit app: App) {
   ui.focus("entry")
 
   if is_entered { _ = app.accept_entry() }
-  if ui.is_pressed(:escape) { app.entry = none }
+  if ui.is_pressed(:escape) { app.mode = :browsing }
 }
 
 fn calibration(edit app: App) {
-  edit form = app.test_bend else return
+  if edit app.mode is not :calibrating(form) { return }
   match calibration_form.show(edit form, app.plan.part.material.thickness) {
     :open => return
     :canceled => {}
     :calibrated(material) => app.set_material(material)
   }
 
-  app.test_bend = none
+  app.mode = :browsing
+}
+
+fn list_screen(edit app: App) {
+  list = marking_list.text(app.plan)
+  lines = list.lines()
+  ui.panel("Marking list", height: :fill, padding: (1, 0), () => {
+    ui.scroll_list("list", lines.size, i => ui.label(lines[i]))
+  })
+
+  if ui.is_pressed(:escape, help: "back") or ui.is_pressed(:char('m')) { app.mode = :browsing }
+  if ui.is_pressed(:char('q'), help: "quit and print") { ui.quit() }
+  ui.key_help()
 }

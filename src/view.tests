@@ -71,7 +71,7 @@ test "a refused value stays open to be corrected, and changes nothing" {
 
 test "Esc or an empty entry keeps the old value" {
   (app, _) = run_keys(each("99{escape}", "\r\r"))
-  expect app.plan.part == Part.bracket() and app.entry is none
+  expect app.plan.part == Part.bracket() and app.mode is :browsing
 }
 
 test "letters that are typed into a value aren't commands" {
@@ -149,7 +149,7 @@ test "a test bend can have its own angle and radius" {
 
 test "a test bend that's canceled or refused changes nothing" {
   (app, _) = run_keys("{calibrating}{escape}")
-  expect app.plan.part == Part.bracket() and app.test_bend is none
+  expect app.plan.part == Part.bracket() and app.mode is :browsing
 
   keys = "c90\t50{down}30\r\r\r"
   expect part_after(keys) == Part.bracket() and shows(screen_after(keys), "K-factor above 1")
@@ -161,4 +161,11 @@ test "another thickness or a typed K-factor is no longer calibrated" {
   expect shows(screen_after("{calibrating}\r\rt2\r"), "K-factor 0.358 (assumed)")
   expect shows(screen_after("{calibrating}\r\rk.4\r"), "K-factor 0.400 (assumed)")
   expect shows(screen_after("{calibrating}\r\rt1.5\r"), "K-factor 0.358 (calibrated)")
+}
+
+test "m shows the marking list for the part as it is now" {
+  screen = screen_after("m{escape}100\rm")
+  expect shows(screen, "Flat length: 127.39 mm") and shows(screen, "1 98.70 up 90° 1.5")
+  expect part_after("m5\rxa") == Part.bracket()
+  expect shows(screen_after("mm"), "Side view")
 }

@@ -1,0 +1,50 @@
+// The list that a member takes to the shear and the brake.
+import unicode
+import ./bend
+import ./flat { Flat }
+import ./length
+import ./part { Part }
+import ./plan { Plan }
+
+pub fn text(plan: Plan) -> Text {
+  part = plan.part
+  var list = "{plan.verdict()}\n"
+  for reason in plan.reasons() { list.add("- {reason}\n") }
+
+  blank = plan.blank else return list
+  list.add("\nFlat length: {length.text(blank.length)} mm\n")
+  list.add("Thickness: {length.entered_text(part.material.thickness)} mm\n")
+  list.add("K-factor: {part.material.k_factor_text()}\n")
+  if part.bends.is_empty() { return list + "\nThere are no bends to mark.\n" }
+
+  list.add("\nMeasure every centerline from the reference edge, where section 1 starts.\n")
+  list.add("Mark them all on one face. Up folds toward that face.\n\n")
+  list.add(tabulate(["Bend", "Centerline", "Way", "Angle", "Inside radius"], marks(part, blank)))
+  list.add("\nThe flat length is the sum of these, before they're rounded.\n\n")
+  list + tabulate(["Section", "Outside", "Straight", "Bend allowance"], portions(part, blank))
+}
+
+fn marks(part: Part, blank: Flat) -> List<List<Text>> {
+  List.filled_by(part.bends.size, i => {
+    next = part.bends[i]
+    centerline = length.text(blank.centerlines[i])
+    radius = length.entered_text(next.radius)
+    ["{i + 1}", centerline, "{next.direction}", bend.angle_text(next.angle), radius]
+  })
+}
+
+fn portions(part: Part, blank: Flat) -> List<List<Text>> {
+  List.filled_by(part.sections.size, i => {
+    var cells: List<Text> = [
+      "{i + 1}",
+      length.entered_text(part.sections[i]),
+      length.text(blank.straights[i]),
+    ]
+    if blank.allowances.get(i) is some(allowance) { cells.push(length.text(allowance)) }
+    cells
+  })
+}
+
+fn tabulate(headings: List<Text>, rows: List<List<Text>>) -> Text {
+  unicode.format_table([headings] + rows, headings.map(_ => unicode.Align.right))
+}
