@@ -83,13 +83,15 @@ pub fn App.accept_entry(edit self) -> Bool {
 
 fn with_entry(take part: Part, row: Size, entry: Entry) -> Part {
   text = entry.text
+  unit = part.unit
   match entry.field {
-    :cell(:outside) => part.set_section(row, typed.outside_length(text))
+    :cell(:outside) => part.set_section(row, typed.outside_length(text, unit))
     :cell(:angle) => part.set_bend(row, Bend { ..part.bends[row], angle: typed.angle(text) })
-    :cell(:radius) => part.set_bend(row, Bend { ..part.bends[row], radius: typed.dimension(text) })
-    :thickness => part.material = part.material.with_thickness(typed.thickness(text))
+    :cell(:radius) =>
+      part.set_bend(row, Bend { ..part.bends[row], radius: typed.dimension(text, unit) })
+    :thickness => part.material = part.material.with_thickness(typed.thickness(text, unit))
     :k_factor => part.material = part.material.with_k_factor(typed.k_factor(text))
-    :shortest_section => part.shortest_section = typed.dimension(text)
+    :shortest_section => part.shortest_section = typed.dimension(text, unit)
   }
 
   part
@@ -122,6 +124,13 @@ pub fn App.remove_section(edit self) {
 pub fn App.set_material(edit self, material: Material) {
   var changed = @plan.part
   changed.material = material
+  @change(changed)
+}
+
+// The part keeps its size.
+pub fn App.switch_unit(edit self) {
+  var changed = @plan.part
+  changed.unit = if changed.unit is :inches { :millimeters } else { :inches }
   @change(changed)
 }
 

@@ -67,12 +67,13 @@ expect angle_text(90) == "90°"
 expect angle_text(22.5) == "22.5°"
 
 test "the setback grows to the outside radius at a right angle, and stays there" {
-  expect length.text(setback(Bend { angle: 60, radius: 8 }, 2)) == "5.77"
-  expect length.text(setback(Bend { angle: 89.999, radius: 8 }, 2)) == "10.00"
+  expect length.Unit.millimeters.show(setback(Bend { angle: 60, radius: 8 }, 2)) == "5.77"
+  expect length.Unit.millimeters.show(setback(Bend { angle: 89.999, radius: 8 }, 2)) == "10.00"
   expect setback(Bend { angle: each(90, 90.001, 180), radius: 8 }, 2) == length.exact(10)
 }
 
 test "the largest bend is in range" {
   material = Material { thickness: 100_000, k_factor: 1 }
-  expect length.text(allowance(Bend { angle: 180, radius: 100_000 }, material)) == "628318.53"
+  expect length.Unit.millimeters.show(allowance(Bend { angle: 180, radius: 100_000 }, material))
+    == "628318.53"
 }

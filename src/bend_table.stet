@@ -3,7 +3,6 @@ import extra/term_ui as ui
 import extra/tui { Event, Style }
 import ./app { App, Column, Step }
 import ./bend
-import ./length
 import ./plan { Plan }
 
 table Heading | title: Str | min_width: Size | align: ui.Align | column: Column? {
@@ -74,11 +73,15 @@ fn cell_text(plan: Plan, row: Size, heading: Heading) -> Text {
   next = plan.part.bends.get(row)
   match (heading, next) {
     (:number, _) => if is_flagged(plan, row) { "!{row + 1}" } else { "{row + 1}" }
-    (:outside, _) => length.entered_text(plan.part.sections[row])
+    (:outside, _) => plan.part.unit.show_entered(plan.part.sections[row])
     (_, none) => ""
     (:angle, some(turn)) => bend.angle_text(turn.angle)
     (:way, some(turn)) => "{turn.direction}"
-    (:radius, some(turn)) => length.entered_text(turn.radius)
-    (:mark, _) => if plan.blank is some(cut) { length.text(cut.centerlines[row]) } else { "-" }
+    (:radius, some(turn)) => plan.part.unit.show_entered(turn.radius)
+    (:mark, _) => if plan.blank is some(cut) {
+      plan.part.unit.show(cut.centerlines[row])
+    } else {
+      "-"
+    }
   }
 }

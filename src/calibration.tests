@@ -15,7 +15,7 @@ test "a right angle in 2 mm sheet" {
   // The straights are 47.8 each, which leaves 4.4 for the bend: (4.4 / (π / 2) - 2) / 2.
   material = calibrate(strip_of(100, 51.8), 2)
   expect material.k_factor_text() == "0.401 (calibrated)"
-  expect length.text(flat_length(strip_of(100, 51.8), material)) == "100.00"
+  expect length.Unit.millimeters.show(flat_length(strip_of(100, 51.8), material)) == "100.00"
 }
 
 test "measurements that no bend could give are refused" {

@@ -3,7 +3,7 @@ import extra/term_ui as ui
 import extra/tui { Style }
 import ./bend { Bend, Material, Thickness }
 import ./calibration { TestBend }
-import ./length
+import ./length { Unit }
 import ./part { Part }
 import ./typed { Refusal }
 
@@ -17,21 +17,26 @@ table Question | title: Str {
 
 // `answers` has what's typed for each Question, in order. An angle or a radius that's left blank is
 // taken from `suggested`.
-pub type Form { answers: [Text; 5], suggested: Bend }
+pub type Form { answers: [Text; 5], suggested: Bend, thickness: Thickness, unit: Unit }
 
 pub type Outcome = open | canceled | calibrated(Material)
 
 // It suggests the part's first bend, since a test is best made with the same tooling.
 pub fn Form.new(part: Part) -> Form {
   suggested = part.bends.first() else Bend { radius: part.material.thickness }
-  Form { answers: ["", "", "", "", ""], suggested }
+  Form {
+    answers: ["", "", "", "", ""],
+    suggested,
+    thickness: part.material.thickness,
+    unit: part.unit,
+  }
 }
 
 fn Form.placeholder(self, question: Question) -> Text {
   match question {
     :blank | :first_leg | :second_leg => "?"
     :angle => bend.angle_text(@suggested.angle)
-    :radius => length.entered_text(@suggested.radius)
+    :radius => @unit.show_entered(@suggested.radius)
   }
 }
 
@@ -45,27 +50,29 @@ fn Form.answer<T: Owned>(self, question: Question, parse: fn(Str) -> T fails Ref
 }
 
 // Returns none until the three lengths are filled in.
-fn Form.material(self, thickness: Thickness) -> Material? {
+fn Form.material(self) -> Material? {
   strip = TestBend {
-    blank: try @answer(:blank, typed.outside_length),
-    first_leg: try @answer(:first_leg, typed.outside_length),
-    second_leg: try @answer(:second_leg, typed.outside_length),
+    blank: try @answer(:blank, text => typed.outside_length(text, @unit)),
+    first_leg: try @answer(:first_leg, text => typed.outside_length(text, @unit)),
+    second_leg: try @answer(:second_leg, text => typed.outside_length(text, @unit)),
     bend: Bend {
       angle: @answer(:angle, typed.angle) else @suggested.angle,
-      radius: @answer(:radius, typed.dimension) else @suggested.radius,
+      radius: @answer(:radius, text => typed.dimension(text, @unit)) else @suggested.radius,
     },
   }
 
-  calibration.calibrate(strip, thickness) catch reason { fail Refusal { message: reason.message } }
+  calibration.calibrate(strip, @thickness) catch reason { fail Refusal { message: reason.message } }
 }
 
-pub fn show(edit form: Form, thickness: Thickness) -> Outcome {
+pub fn show(edit form: Form) -> Outcome {
   var outcome: Outcome = :open
   ui.dialog("calibration", "Calibrate from a test bend", width: :fixed(60), gap: 1, () => {
-    sheet = "{length.entered_text(thickness)} mm sheet"
-    ui.text("Measure a strip of your {sheet}, bend it once, and measure it again in mm.")
+    sheet = "{form.unit.show_entered(form.thickness)} {form.unit.symbol} sheet"
+    ui.text(
+      "Measure a strip of your {sheet}, bend it once, and measure it again in {form.unit.name}."
+    )
     is_submitted = questions(edit form)
-    material = preview(form, thickness)
+    material = preview(form)
     if is_submitted and material is some(found) { outcome = :calibrated(found) }
     if ui.is_pressed(:escape) { outcome = :canceled }
     ui.label("Enter on the last line applies it. Esc cancels.", style: Style { dim: true })
@@ -97,8 +104,8 @@ fn questions(edit form: Form) -> Bool {
 }
 
 // Shows the K-factor that the answers give, or why they don't give one.
-fn preview(form: Form, thickness: Thickness) -> Material? {
-  material = form.material(thickness) catch refusal {
+fn preview(form: Form) -> Material? {
+  material = form.material() catch refusal {
     ui.text(refusal.message, style: Style { color: :yellow })
     return none
   }

@@ -5,7 +5,7 @@ import ./part { OutsideLength }
 // Returns the centerlines and then the flat length, as they're shown.
 fn marks_and_length(part: Part) -> List<Text> {
   flat = unfold(part) else return []
-  (flat.centerlines + [flat.length]).map(each => length.text(each))
+  (flat.centerlines + [flat.length]).map(each => length.Unit.millimeters.show(each))
 }
 
 test "a right angle" {

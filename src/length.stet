@@ -21,28 +21,46 @@ pub fn from_mm(mm: F64) -> Length {
   (mm * F64(steps_per_mm)).round().to_int(0) else panic("one bend's length is in range")
 }
 
+// A unit only says how lengths are typed and shown. `places` is for those that were worked out.
+pub table Unit | symbol: Str | size: Dimension | places: Int {
+  millimeters  | "mm"        | 1               | 2
+  inches       | "in"        | 25.4            | 3
+}
+
 // Shows a length that was worked out.
-pub fn text(length: Length) -> Text { rounded_text(length, 2, :half_up) }
+pub fn Unit.show(self, length: Length) -> Text { @rounded(length, @places, :half_up) }
 
 // Shows the least that a length may be. It's rounded up, so that typing it in is enough.
-pub fn minimum_text(length: Length) -> Text { rounded_text(length, 2, :up) }
+pub fn Unit.show_minimum(self, length: Length) -> Text { @rounded(length, @places, :up) }
 
-// Shows a length that was entered, without trailing zeros.
-pub fn entered_text(dimension: Dimension) -> Text {
-  rounded_text(exact(dimension), 4, :half_up).without_trailing_zeros()
+// Shows a length as it was typed, or rounded if it was typed in the other unit and doesn't come out
+// even in this one.
+pub fn Unit.show_entered(self, dimension: Dimension) -> Text {
+  is_even = dimension.units * 1_000_000 % @size.units == 0
+  if not is_even { return @rounded(exact(dimension), @places + 1, :half_up) }
+  @rounded(exact(dimension), 6, :half_up).without_trailing_zeros()
 }
 
 // This is the only place where a length is rounded to something that a person could measure.
-fn rounded_text(length: Length, places: Int, rounding: Round) -> Text {
+fn Unit.rounded(self, length: Length, places: Int, rounding: Round) -> Text {
   require length >= 0, 1 <= places <= 6
 
   scale = 10.pow(places)
-  digits = length.mul_div(scale, steps_per_mm, rounding) else panic("it's smaller than the length")
+  digits = length.mul_div(scale, exact(@size), rounding) else panic("it's smaller than the length")
   "{digits / scale}.{Int(digits % scale).zero_pad(places)}"
 }
 
-expect text(exact(10.005)) == "10.01"
-expect text(exact(10.005) - 1) == "10.00"
-expect entered_text(50) == "50"
-expect entered_text(1.5) == "1.5"
-expect entered_text(0.00125) == "0.0013"
+test "a length that was worked out is rounded to the nearest, and a minimum upward" {
+  expect Unit.millimeters.show(exact(10.005)) == "10.01"
+  expect Unit.millimeters.show(exact(10.005) - 1) == "10.00"
+  expect Unit.inches.show(exact(10)) == "0.394"
+  expect Unit.inches.show_minimum(exact(25.4) + 1) == "1.001"
+}
+
+test "a length that was entered is shown in full where it can be" {
+  expect Unit.millimeters.show_entered(50) == "50"
+  expect Unit.millimeters.show_entered(1.5) == "1.5"
+  expect Unit.millimeters.show_entered(0.00125) == "0.00125"
+  expect Unit.inches.show_entered(0.396875) == "0.015625"
+  expect Unit.inches.show_entered(50) == "1.9685"
+}

@@ -2,7 +2,6 @@
 import unicode
 import ./bend
 import ./flat { Flat }
-import ./length
 import ./part { Part }
 import ./plan { Plan }
 
@@ -12,8 +11,8 @@ pub fn text(plan: Plan) -> Text {
   for reason in plan.reasons() { list.add("- {reason}\n") }
 
   blank = plan.blank else return list
-  list.add("\nFlat length: {length.text(blank.length)} mm\n")
-  list.add("Thickness: {length.entered_text(part.material.thickness)} mm\n")
+  list.add("\nFlat length: {part.unit.show(blank.length)} {part.unit.symbol}\n")
+  list.add("Thickness: {part.unit.show_entered(part.material.thickness)} {part.unit.symbol}\n")
   list.add("K-factor: {part.material.k_factor_text()}\n")
   if part.bends.is_empty() { return list + "\nThere are no bends to mark.\n" }
 
@@ -27,8 +26,8 @@ pub fn text(plan: Plan) -> Text {
 fn marks(part: Part, blank: Flat) -> List<List<Text>> {
   List.filled_by(part.bends.size, i => {
     next = part.bends[i]
-    centerline = length.text(blank.centerlines[i])
-    radius = length.entered_text(next.radius)
+    centerline = part.unit.show(blank.centerlines[i])
+    radius = part.unit.show_entered(next.radius)
     ["{i + 1}", centerline, "{next.direction}", bend.angle_text(next.angle), radius]
   })
 }
@@ -37,10 +36,10 @@ fn portions(part: Part, blank: Flat) -> List<List<Text>> {
   List.filled_by(part.sections.size, i => {
     var cells: List<Text> = [
       "{i + 1}",
-      length.entered_text(part.sections[i]),
-      length.text(blank.straights[i]),
+      part.unit.show_entered(part.sections[i]),
+      part.unit.show(blank.straights[i]),
     ]
-    if blank.allowances.get(i) is some(allowance) { cells.push(length.text(allowance)) }
+    if blank.allowances.get(i) is some(allowance) { cells.push(part.unit.show(allowance)) }
     cells
   })
 }

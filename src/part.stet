@@ -1,11 +1,12 @@
 // Everything that a member enters about a part.
 import ./bend { Bend, Material }
-import ./length { Dimension }
+import ./length { Dimension, Unit }
 
 pub type OutsideLength = Dimension where it > 0
 
 // Bend n joins section n to the one after it. The first section starts at the reference edge.
 pub type Part {
+  pub unit: Unit = :millimeters,
   pub material: Material = Material {},
   // The least outside length that the shop's tooling can bend.
   pub shortest_section: Dimension = 10,

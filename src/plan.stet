@@ -91,12 +91,12 @@ pub fn Plan.reasons(self) -> List<Text> {
 fn Plan.describe(self, problem: Problem) -> Text {
   match problem {
     :no_room_for_bends(i) => {
-      needed = length.minimum_text(flat.taken_by_bends(@part, i))
-      "Section {i + 1} has no room for its bends. It needs {needed} mm."
+      needed = @part.unit.show_minimum(flat.taken_by_bends(@part, i))
+      "Section {i + 1} has no room for its bends. It needs {needed} {@part.unit.symbol}."
     }
     :too_short_for_tooling(i) => {
-      needed = length.minimum_text(length.exact(@part.shortest_section))
-      "Section {i + 1} is too short for the tooling, which needs {needed} mm."
+      needed = @part.unit.show_minimum(length.exact(@part.shortest_section))
+      "Section {i + 1} is too short for the tooling, which needs {needed} {@part.unit.symbol}."
     }
   }
 }

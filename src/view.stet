@@ -4,7 +4,6 @@ import extra/tui { Run, Style }
 import ./app { App }
 import ./bend_table
 import ./calibration_form { Form }
-import ./length
 import ./marking_list
 import ./plan { Plan }
 import ./sketch
@@ -50,10 +49,11 @@ pub fn show(edit app: App) {
 // Each setting comes after the key that changes it.
 fn settings(app: App) {
   part = app.plan.part
+  unit = part.unit
   ui.row(gap: 2, () => {
-    setting("t", "Thickness {length.entered_text(part.material.thickness)} mm")
+    setting("t", "Thickness {unit.show_entered(part.material.thickness)} {unit.symbol}")
     setting("k", "K-factor {part.material.k_factor_text()}")
-    setting("s", "Shortest section {length.entered_text(part.shortest_section)} mm")
+    setting("s", "Min section {unit.show_entered(part.shortest_section)} {unit.symbol}")
   })
 }
 
@@ -63,11 +63,12 @@ fn setting(key: Str, text: Str) {
 }
 
 fn verdict(plan: Plan) {
+  unit = plan.part.unit
   color: tui.Color = if plan.is_ready() { :green } else { :red }
   ui.row(gap: 2, () => {
     ui.label(" {plan.verdict()} ", style: Style { color, bold: true, reverse: true })
     if plan.blank is some(cut) {
-      ui.label("Flat length {length.text(cut.length)} mm", style: Style { bold: true })
+      ui.label("Flat length {unit.show(cut.length)} {unit.symbol}", style: Style { bold: true })
     }
   })
 }
@@ -96,19 +97,21 @@ fn commands(edit app: App) {
   }
 
   if ui.is_pressed(:char('m'), help: "marks") { app.mode = :reading_list }
+  if ui.is_pressed(:char('i'), help: "in/mm") { app.switch_unit() }
   if ui.is_pressed(:char('q'), help: "quit") { ui.quit() }
   ui.key_help()
 }
 
 fn prompt(edit app: App) {
+  unit = app.plan.part.unit
   if edit app.mode is not :typing(entry) { return }
   question = match entry.field {
-    :cell(:outside) => "Outside length of section {app.row + 1} (mm):"
+    :cell(:outside) => "Outside length of section {app.row + 1} ({unit.symbol}):"
     :cell(:angle) => "Angle of bend {app.row + 1} (degrees from flat):"
-    :cell(:radius) => "Inside radius of bend {app.row + 1} (mm):"
-    :thickness => "Thickness of the sheet (mm):"
+    :cell(:radius) => "Inside radius of bend {app.row + 1} ({unit.symbol}):"
+    :thickness => "Thickness of the sheet ({unit.symbol}):"
     :k_factor => "K-factor (0 to 1):"
-    :shortest_section => "Shortest outside length that the tooling can bend (mm):"
+    :shortest_section => "Shortest outside length that the tooling can bend ({unit.symbol}):"
   }
 
   var is_entered = false
@@ -125,7 +128,7 @@ fn prompt(edit app: App) {
 
 fn calibration(edit app: App) {
   if edit app.mode is not :calibrating(form) { return }
-  match calibration_form.show(edit form, app.plan.part.material.thickness) {
+  match calibration_form.show(edit form) {
     :open => return
     :canceled => {}
     :calibrated(material) => app.set_material(material)

@@ -169,3 +169,13 @@ test "m shows the marking list for the part as it is now" {
   expect part_after("m5\rxa") == Part.bracket()
   expect shows(screen_after("mm"), "Side view")
 }
+
+test "i changes how lengths are typed and shown, and not the part's size" {
+  expect shows(screen_after("i"), "1 1.9685 90° up 0.0591 1.917")
+  expect shows(screen_after("i"), "Flat length 3.047 in")
+  expect part_after("ii") == Part.bracket()
+  expect part_after("i1 1/2\r").sections == [38.1, 30]
+  expect shows(screen_after("im"), "Flat length: 3.047 in")
+  expect shows(screen_after("i1/4\r"), "which needs 0.394 in.")
+  expect shows(screen_after("i2\r{down}1\rc2.9\r2\r1\r\r\r"), "Flat length 2.900 in")
+}
