@@ -28,6 +28,7 @@ pub type App {
   earlier: List<Frozen<Part>> = [],
   // Why the last thing that was tried didn't happen.
   pub warning: Text = "",
+  pub save_error: Text? = none,
 }
   claim @row < @plan.part.sections.size
   // The last row has no bend.

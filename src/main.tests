@@ -1,37 +1,78 @@
 // These tests run the real main on a fake terminal. Time is simulated, so waiting takes no time.
 import sockets { FakeSignals }
-import system { FakeEnv, FakeLog, FakeStdin, FakeStdout }
+import system { FakeDisk, FakeEnv, FakeLog, FakeStdin, FakeStdout }
 import unix { FakeTerminal }
 
-with Env = FakeEnv.new(),
+with Env = FakeEnv { vars: Map(), arguments: ["part.json"] },
+  Fs, Disk, FileInfo, FileControl = FakeDisk.new(),
   Log = FakeLog.new(),
   Signals = FakeSignals.new(),
   Stdin = FakeStdin { input: [], stays_open: true },
   Stdout, Console = FakeStdout.new(),
   Terminal = FakeTerminal.new()
 
+fn saved_sections() -> List<part.OutsideLength> { load("part.json").saved?.sections else [] }
+
 test "q puts the terminal back and prints the marking list" {
   // If the q were lost, the program would rightly keep running.
   run_as_written()
+  Env.arguments = []
   Stdin.after(2s, "q")
   expect main() == 0 and Terminal.mode is :normal
   expect Stdout.out.contains("Side view") and Stdout.out.contains("Flat length: 77.39 mm")
+  expect Fs.files.is_empty()
 }
 
-test "Ctrl-C isn't a success" {
+test "Ctrl-C isn't a success, but the work is saved" {
   run_as_written()
-  Stdin.after(1s, "\x03")
+  Stdin.after(1s, "60\r\x03")
   expect main() == 130 and not Stdout.out.contains("Centerline")
+  expect saved_sections() == [60, 30]
 }
 
-test "the terminal is put back after SIGTERM" {
+test "the terminal is put back after SIGTERM, and the work is saved" {
   run_as_written()  // If the signal were lost, the program would rightly keep running.
+  Stdin.after(990ms, "60\r")
   Signals.after(1s, :term)
   _ = main()
   expect Terminal.mode is :normal and Signals.exit_signal == :term
+  expect saved_sections() == [60, 30]
 }
 
 test "it says so if there's no terminal" {
   Terminal.attached = false
   expect main() == 1 and Log.lines.any(line => line.contains("can't use the terminal"))
+}
+
+test "a part and its calibration are there the next time" {
+  run_as_written()
+  Stdin.after(1s, "c77.2\r50\r30\r\r\rq")
+  expect main() == 0
+
+  Stdin.after(1s, "150\rq")
+  expect main() == 0 and Stdout.out.contains("Flat length: 177.20 mm")
+}
+
+test "a part that can't be saved is printed at the end" {
+  run_as_written()
+  Fs.free_bytes = 0
+  Stdin.after(1s, "61\r")
+  Stdin.after(2s, "q")
+  expect main() == 1
+  expect Stdout.out.contains("Not saved") and Stdout.out.contains("61.000000")
+}
+
+test "a file that isn't a part is left alone" {
+  run_as_written()
+  contents = each(
+    "shopping list",
+    `{"sections":[],"bends":[]}`,
+    `{"sections":[50,30],"bends":[]}`,
+    `{"sections":[50,30],"bends":[{"angle":181}]}`,
+    `{"sections":[50,30],"bends":[{"raduis":3}]}`,
+    `{"sections":[50],"bends":[],"material":{"thickness":0}}`,
+  )
+  Fs.files["part.json"] = copy contents.bytes
+  expect main() == 1 and Fs.files["part.json"] == contents
+  expect Log.lines.any(line => line.contains("doesn't hold a part"))
 }

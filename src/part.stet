@@ -1,4 +1,5 @@
 // Everything that a member enters about a part.
+import json { Json }
 import ./bend { Bend, Material }
 import ./length { Dimension, Unit }
 
@@ -13,7 +14,9 @@ pub type Part {
   pub readonly sections: List<OutsideLength>,
   pub readonly bends: List<Bend>,
 }
-  claim @sections.size == @bends.size + 1
+  claim @sections.size == @bends.size + 1, "there has to be one more section than bends"
+
+pub Part is Json { is_saved = true }
 
 // `folds` has each bend with the section that follows it.
 pub fn Part.new(first: OutsideLength, folds: [(Bend, OutsideLength)]) -> Part {

@@ -39,6 +39,10 @@ pub fn show(edit app: App) {
 
   verdict(app.plan)
   message(app)
+  if app.save_error is some(reason) {
+    ui.label("Not saved: {reason}", style: Style { color: :yellow, bold: true })
+  }
+
   match app.mode {
     :browsing | :reading_list => commands(edit app)
     :typing(_) => prompt(edit app)

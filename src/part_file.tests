@@ -1,0 +1,43 @@
+import sim
+import system { FakeDisk }
+import tasks
+import ./part { OutsideLength }
+
+with Fs, Disk, FileInfo, FileControl = FakeDisk.new()
+
+fn strip(outside: OutsideLength) -> Part { Part.new(outside, []) }
+
+fn on_disk() -> Part? { PartFile.load("part.json").saved }
+
+test "any part reads back exactly" (part: Part) {
+  var file = PartFile.empty()
+  file.save("part.json", part)
+  expect on_disk() == part
+}
+
+test "of two members who edit one file at once, one is told that they weren't saved" {
+  run_as_written()
+  var first = PartFile.empty()
+  first.save("part.json", strip(1))
+
+  were_saved = tasks.map([strip(2), strip(3)], part => {
+    var file = PartFile.load("part.json")
+    _ = tasks.sleep(1s)
+    file.save("part.json", part) catch ChangedElsewhere(_) { return false }
+    true
+  })
+
+  expect were_saved.count(was_saved => was_saved) == 1
+  expect on_disk() == if were_saved[0] { strip(2) } else { strip(3) }
+}
+
+test "a failed save isn't mistaken for someone else's, and doesn't damage the file" {
+  var file = PartFile.empty()
+  file.save("part.json", strip(1))
+  simulate(() => file.save("part.json", strip(2)) catch _ {})
+  expect on_disk() == strip(1) or on_disk() == strip(2)
+
+  next = strip(each(1, 3))
+  file.save("part.json", next)
+  expect on_disk() == next
+}
