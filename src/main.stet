@@ -1,4 +1,4 @@
-// bendtable [FILE]
+// bendtable [--list] [FILE]
 //
 // Shows the bend table on the terminal until the member quits, and then prints the marking list.
 import cli
@@ -11,11 +11,15 @@ import ./app { App }
 import ./marking_list
 import ./part { Part }
 import ./part_file { PartFile }
+import ./plan { Plan }
 import ./view
 
 // Works out the flat length and the bend lines of a sheet metal part. If FILE is given, the part is
 // read from it and saved there as it changes.
-data Options { file: cli.File? }
+data Options {
+  list: Bool,  // only print FILE's marking list, and exit with 3 if it isn't ready to cut
+  file: cli.File?,
+} where not list or file is not none, "--list needs a FILE"
 
 Options is cli.Cli { file as "FILE" }
 
@@ -84,7 +88,19 @@ fn edit_part(path: Path?) -> u8 {
   0
 }
 
+fn list_part(path: Path) -> u8 {
+  saved = load(path).saved else fail Failure { message: "there's no such file" }
+  plan = Plan.new(saved)
+  print(marking_list.text(plan))
+  if plan.is_ready() { 0 } else { 3 }
+}
+
+fn run(options: Options) -> u8 {
+  path = options.file?.path()
+  if options.list and path is some(named) { list_part(named) } else { edit_part(path) }
+}
+
 fn main() -> u8 {
   options = cli.read<Options>("bendtable") catch e { return cli.report(e) }
-  edit_part(options.file?.path()) catch failure { io.report(1, "bendtable: {failure.message}") }
+  run(options) catch failure { io.report(1, "bendtable: {failure.message}") }
 }

@@ -76,3 +76,19 @@ test "a file that isn't a part is left alone" {
   expect main() == 1 and Fs.files["part.json"] == contents
   expect Log.lines.any(line => line.contains("doesn't hold a part"))
 }
+
+test "--list needs no terminal, and its exit code says whether the part is ready" {
+  run_as_written()
+  Terminal.attached = false
+  Env.arguments = ["--list", "part.json"]
+  expect main() == 1 and Fs.files.is_empty()
+
+  Fs.files["part.json"] = copy `{"sections":[50,30],"bends":[{}]}`.bytes
+  expect main() == 0 and Stdout.out.starts_with("READY TO CUT\n")
+
+  Fs.files["part.json"] = copy `{"sections":[50,30,30,50],"bends":[{},{},{}]}`.bytes
+  expect main() == 3 and Stdout.out.contains("DO NOT CUT\n- The profile crosses itself")
+
+  Env.arguments = ["--list"]
+  expect main() == 2
+}

@@ -25,12 +25,14 @@ fn main() {
     input_permit: exec.any_input(),
   }
 
-  // To pass arguments, write "{program} ARG" in place of `program`.
-  :started(child) = exec.start(program, options) else panic("it didn't start")
+  :started(child) = exec.start("{program} part.json", options) else panic("it didn't start")
   terminal = Exec.stream(child, :input) else panic("it has no terminal")
   var screen = tui.Pane.new(80, 24, 0)
-  wait_for(terminal, edit screen, "Outside")
+  wait_for(terminal, edit screen, "Flat length 77.39 mm")
+  terminal.add("100\r".bytes)
+  wait_for(terminal, edit screen, "Flat length 127.39 mm")
   terminal.add("q".bytes)
+  wait_for(terminal, edit screen, "Flat length: 127.39 mm")
 
   // Read to the end, since it can't end while the terminal's buffer is full.
   while tasks.limit_waits(10s, () => terminal.next()) is not none {}

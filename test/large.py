@@ -1,0 +1,60 @@
+#!/usr/bin/env python3
+"""Lists very large parts with the built program, and checks every mark against its own sums."""
+import json
+import math
+import os
+import random
+import subprocess
+
+THICKNESS = 2
+K_FACTOR = 0.4
+
+
+def marking_list(sections, bends):
+    material = {"thickness": THICKNESS, "k_factor": K_FACTOR}
+    with open("part.json", "w") as file:
+        json.dump({"material": material, "sections": sections, "bends": bends}, file)
+    command = [os.environ["PROGRAM"], "--list", "part.json"]
+    return subprocess.run(command, capture_output=True, text=True, timeout=120)
+
+
+def check(sections, bends, is_ready):
+    """Goes by bend deductions, where the program adds up straights and allowances."""
+    run = marking_list(sections, bends)
+    assert run.returncode == (0 if is_ready else 3), run.stderr + run.stdout[:200]
+    lines = run.stdout.splitlines()
+    assert lines[0] == ("READY TO CUT" if is_ready else "DO NOT CUT")
+
+    marks = [float(line.split()[1]) for line in lines if "°" in line]
+    assert len(marks) == len(bends)
+    reached = 0
+    for outside, bend, mark in zip(sections, bends, marks):
+        setback = (bend["radius"] + THICKNESS) * math.tan(math.radians(min(bend["angle"], 90)) / 2)
+        allowance = math.radians(bend["angle"]) * (bend["radius"] + K_FACTOR * THICKNESS)
+        deduction = 2 * setback - allowance
+        assert abs(mark - (reached + outside - deduction / 2)) < 0.00501
+        reached += outside - deduction
+
+    [flat] = [float(line.split()[2]) for line in lines if line.startswith("Flat length:")]
+    assert abs(flat - (reached + sections[-1])) < 0.00501
+
+
+def zigzag(angles, radius):
+    """Bends up by each angle, and then back down."""
+    return [
+        {"angle": angle, "direction": direction, "radius": radius}
+        for angle in angles
+        for direction in ("up", "down")
+    ]
+
+
+random.seed(1)
+corrugated = zigzag([random.randint(1, 100) for _ in range(1000)], radius=1.5)
+check([random.randint(20, 90) for _ in range(2001)], corrugated, is_ready=True)
+
+# Every layer of this stack touches the next.
+check([100_000] * 2001, zigzag([180] * 1000, radius=0), is_ready=True)
+
+# Only the last few sections of this one cross.
+loop = [{"angle": 90, "direction": "up", "radius": 1.5}] * 3
+check([50] * 2001 + [20, 20, 50], zigzag([10] * 1000, radius=1.5) + loop, is_ready=False)
