@@ -6,6 +6,8 @@ import ./part { Part }
 import ./plan { Plan }
 
 pub fn text(plan: Plan) -> Text {
+  claim result.starts_with(plan.verdict())
+
   part = plan.part
   var list = "{plan.verdict()}\n"
   for reason in plan.reasons() { list.add("- {reason}\n") }
@@ -19,11 +21,14 @@ pub fn text(plan: Plan) -> Text {
   list.add("\nMeasure every centerline from the reference edge, where section 1 starts.\n")
   list.add("Mark them all on one face. Up folds toward that face.\n\n")
   list.add(tabulate(["Bend", "Centerline", "Way", "Angle", "Inside radius"], marks(part, blank)))
-  list.add("\nThe flat length is the sum of these, before they're rounded.\n\n")
+  list.add("\nThe flat length is the straights plus the allowances, before rounding.\n\n")
   list + tabulate(["Section", "Outside", "Straight", "Bend allowance"], portions(part, blank))
 }
 
 fn marks(part: Part, blank: Flat) -> List<List<Text>> {
+  claim result.size == part.bends.size
+  claim every i in 0..result.size { result[i][1] == part.unit.show(blank.centerlines[i]) }
+
   List.filled_by(part.bends.size, i => {
     next = part.bends[i]
     centerline = part.unit.show(blank.centerlines[i])

@@ -16,7 +16,7 @@ test "a Z" {
        1       48.70    up    90°            1.5
        2       76.97  down    45°              3
 
-    The flat length is the sum of these, before they're rounded.
+    The flat length is the straights plus the allowances, before rounding.
 
     Section  Outside  Straight  Bend allowance
           1       50     47.00            3.39

@@ -64,6 +64,9 @@ pub fn Plan.is_ready(self) -> Bool {
     every outside in @part.sections { outside >= @part.shortest_section }
   }
 
+  // Nothing is held back without a reason.
+  claim result == (@problems.is_empty() and crossing.find(@part) is none)
+
   prove every i in 0..@part.sections.size {
     @problems.has(:no_room_for_bends(i)) == has_problem(@part, :no_room_for_bends(i))
       and @problems.has(:too_short_for_tooling(i)) == has_problem(@part, :too_short_for_tooling(i))
@@ -73,6 +76,8 @@ pub fn Plan.is_ready(self) -> Bool {
 }
 
 pub fn Plan.verdict(self) -> Str {
+  claim result == "DO NOT CUT" or (result == "READY TO CUT" and crossing.find(@part) is none)
+
   if @is_ready() { "READY TO CUT" } else { "DO NOT CUT" }
 }
 

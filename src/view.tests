@@ -179,3 +179,22 @@ test "i changes how lengths are typed and shown, and not the part's size" {
   expect shows(screen_after("i1/4\r"), "which needs 0.394 in.")
   expect shows(screen_after("i2\r{down}1\rc2.9\r2\r1\r\r\r"), "Flat length 2.900 in")
 }
+
+test "whatever keys are pressed, the screen is for the part as it is now" (choices: List<u8>) {
+  typing: List<Str> = ["5", "90", "180", ".", "0", "\r", "\t", up, down, left, escape, "\x7f"]
+  keys = typing + ["\x1b[6~", "a", "a", "x", "f", "u", "t", "k", "s", "c", "m", "i"]
+  var app = App.new(Part.bracket()), session = ui.Session.new((80, 24), theme)
+  for choice in choices.first_items(40) {
+    session.send_keys(keys[choice % keys.size], uses_alt: false)
+    screen = render(edit session, edit app).text()
+    fresh = Plan.new(app.plan.part)
+    expect screen.contains("READY TO CUT") == fresh.is_ready()
+    if fresh.blank is some(cut) { expect screen.contains(fresh.part.unit.show(cut.length)) }
+  }
+}
+
+test "every screen can be drawn at any size" (columns: u8, rows: u8) {
+  var app = App.new(Part.bracket()), session = ui.Session.new((Int(columns), Int(rows)), theme)
+  session.send_keys(each("", "5", "c", "m"))
+  _ = render(edit session, edit app)
+}
