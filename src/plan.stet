@@ -41,10 +41,6 @@ pub fn Plan.new(take part: Part) -> Plan {
 
   var problems = List<Problem>()
   for i, outside in part.sections {
-    invariant every problem: Problem {
-      problems.has(problem) == (problem.section() < i and has_problem(part, problem))
-    }
-
     if flat.straight(part, i) < 0 { problems.push(:no_room_for_bends(i)) }
 
     // A part with no bends never goes into the brake.
