@@ -12,3 +12,17 @@
 4. A section that's too short for the tooling, or for its own bends, is always flagged, and the part isn't marked ready.
 5. After I calibrate, the table gives my test bend the length that I really cut for it.
 6. The numbers and the verdict that I see are for the part as it is now, and a value that's refused changes nothing.
+
+## Other rules
+- A length is at most 100 m, and a sheet is at least 0.01 mm thick. An angle is over 0° and at most 180°, and a K-factor is from 0 to 1. There's no limit on the number of bends.
+- What's typed is kept exactly or refused: lengths to a millionth of a millimeter, and angles to a thousandth of a degree. So `1/64` of an inch is accepted, and `1/3` isn't.
+- Lengths are worked out to a trillionth of a millimeter, and shown to 0.01 mm or 0.001 in, with ties going up. The least length that a message asks for is rounded up.
+- A section that's exactly as long as the tooling needs is accepted. A part with no bends isn't held to the tooling.
+- If a section has no room for its bends, there's no flat length, no marks and no search for a crossing. A part that's held back for another reason still gets its numbers, under DO NOT CUT.
+- Only the first crossing along the part is reported.
+- A part can be ready without a test bend. Its K-factor is then labeled "assumed", as it is again once it's typed over or the thickness changes.
+- A test bend is refused if it gives a K-factor outside 0 to 1.
+- Up folds toward the marked face, which is the top of section 1 in the sketch.
+- A new row copies the selected one. The material, the tooling and the unit belong to the part, and are saved with it.
+- A file that isn't a valid part is left alone, and so is one that someone else changed after it was opened. The screen says when a save fails, and if the last one does, the part is printed as JSON and the exit code is 1.
+- Ctrl-C saves the part, but doesn't print the marking list.
