@@ -36,6 +36,17 @@ spec fn has_problem(part: Part, problem: Problem) -> Bool {
   }
 }
 
+// This goes by the part alone, and by nothing that a Plan has stored.
+pub spec fn can_be_cut(part: Part) -> Bool {
+  (every i in 0..part.sections.size { not is_too_short(part, i) }) and crossing.find(part) is none
+}
+
+// A section can be too short for its own bends, or for the tooling.
+pub spec fn is_too_short(part: Part, section: Size) -> Bool {
+  has_problem(part, :no_room_for_bends(section))
+    or has_problem(part, :too_short_for_tooling(section))
+}
+
 pub fn Plan.new(take part: Part) -> Plan {
   claim result.part == part
 
@@ -62,6 +73,7 @@ pub fn Plan.is_ready(self) -> Bool {
 
   // Nothing is held back without a reason.
   claim result == (@problems.is_empty() and crossing.find(@part) is none)
+  claim result == can_be_cut(@part)
 
   prove every i in 0..@part.sections.size {
     @problems.has(:no_room_for_bends(i)) == has_problem(@part, :no_room_for_bends(i))
@@ -72,24 +84,40 @@ pub fn Plan.is_ready(self) -> Bool {
 }
 
 pub fn Plan.verdict(self) -> Str {
-  claim result == "DO NOT CUT" or (result == "READY TO CUT" and crossing.find(@part) is none)
+  claim result == if can_be_cut(@part) { "READY TO CUT" } else { "DO NOT CUT" }
 
   if @is_ready() { "READY TO CUT" } else { "DO NOT CUT" }
 }
 
 pub fn Plan.is_flagged(self, place: Place) -> Bool {
+  claim result
+    == ((place is :section(i) and is_too_short(@part, i))
+      or (@collision is some(pair) and (place == pair.first or place == pair.second)))
+
   if @collision is some(pair) and (place == pair.first or place == pair.second) { return true }
   place is :section(i) and @problems.any(problem => problem.section() == i)
 }
 
 // Says why the part isn't ready, in a sentence for each reason.
 pub fn Plan.reasons(self) -> List<Text> {
+  claim result.is_empty() == can_be_cut(@part)
+  claim result.size == @problems.size + if @collision is none { 0 } else { 1 }
+  claim every problem: Problem {
+    if has_problem(@part, problem) { result.has(@describe(problem)) }
+  }
+
+  claim if @collision is some(pair) {
+    result[0] == "The profile crosses itself: {pair.second} runs into {pair.first}."
+  }
+
   too_short = @problems.map(problem => @describe(problem))
   pair = @collision else return too_short
   ["The profile crosses itself: {pair.second} runs into {pair.first}."] + too_short
 }
 
 fn Plan.describe(self, problem: Problem) -> Text {
+  claim result.starts_with("Section {problem.section() + 1} ")
+
   match problem {
     :no_room_for_bends(i) => {
       needed = @part.unit.show_minimum(flat.taken_by_bends(@part, i))

@@ -29,3 +29,10 @@ test "a profile that crosses itself isn't ready, and both places are flagged" {
   expect looped.reasons() == ["The profile crosses itself: section 4 runs into section 1."]
   expect [0, 1, 2, 3].map(i => looped.is_flagged(:section(i))) == [true, false, false, true]
 }
+
+test "a bend that's run into is flagged, and not the section before it" {
+  curl = Bend { angle: 180, radius: 14 }
+  plan = Plan.new(Part.new(40.3, [(Bend {}, 26), (Bend {}, 46.5), (curl, 16)]))
+  expect plan.reasons() == ["The profile crosses itself: bend 3 runs into section 1."]
+  expect plan.is_flagged(:bend(2)) and not plan.is_flagged(:section(2))
+}
