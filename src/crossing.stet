@@ -68,15 +68,26 @@ fn overlap(a: Hull, b: Hull) -> Bool {
 
 // Returns the first piece that runs into an earlier one, and that earlier one.
 pub fn find(part: Part) -> Crossing? {
-  first_overlap(profile.fold(part).map(piece => Hull.new(piece)))
-}
+  spec pieces = profile.fold(part)
 
-fn first_overlap(hulls: [Hull]) -> Crossing? {
-  // No pair of pieces is left out.
-  claim (result is none) == every later in 0..hulls.size {
-    every earlier in 0..later { not overlap(hulls[earlier], hulls[later]) }
+  // All of the metal is searched, and no pair of its pieces is left out.
+  claim (result is none) == every later in 0..pieces.size {
+    every earlier in 0..later {
+      not overlap(Hull.new(pieces[earlier]), Hull.new(pieces[later]))
+    }
   }
 
+  // The places that it names are those of two pieces that overlap.
+  claim if result is some(pair) {
+    any later in 0..pieces.size {
+      any earlier in 0..later {
+        overlap(Hull.new(pieces[earlier]), Hull.new(pieces[later]))
+          and pair == Crossing { first: pieces[earlier].place, second: pieces[later].place }
+      }
+    }
+  }
+
+  hulls = profile.fold(part).map(piece => Hull.new(piece))
   for later in 0..hulls.size {
     for earlier in 0..later {
       if overlap(hulls[earlier], hulls[later]) {

@@ -1,8 +1,9 @@
 // The folded part as it's seen from the side, in millimeters. It starts at the reference edge, at
 // the origin, and sets off to the right with its marked face on top.
 import vectors { Vec2, vec2 }
+import ./bend { Bend }
 import ./flat
-import ./length
+import ./length { Length }
 import ./part { Part }
 
 pub type Point = Vec2<F64>
@@ -37,33 +38,91 @@ pub fn Piece.point_at(self, fraction: F64, offset: F64 = 0.0) -> Point {
 }
 
 pub fn Piece.halves(self) -> [Piece; 2] {
+  claim carries_on(result[0], result[1])
+
   first = Piece { ..self, length: @length / 2.0, turn: @turn / 2.0 }
-  [first, Piece { ..first, start: @point_at(0.5), heading: @heading_at(0.5) }]
+  [first, Piece { ..first, start: first.point_at(1.0), heading: first.heading_at(1.0) }]
 }
 
 // Returns the pieces in order. None of them turns by more than a right angle.
 pub fn fold(part: Part) -> List<Piece> {
+  // Every section and every bend has its metal, in order, and there's no other.
+  claim result.map(piece => piece.place) == places_before(part, part.sections.size)
+  claim every piece in result { has_its_shape(piece, part) }
+
+  // The metal is one strip, with no gap or kink between its pieces.
+  claim every i in 1..result.size { carries_on(result[i - 1], result[i]) }
+
   thickness = F64(part.material.thickness)
   var pieces = List<Piece>(), start: Point = vec2(0.0, 0.0), heading = 0.0
   for i in 0..part.sections.size {
+    invariant pieces.map(piece => piece.place) == places_before(part, i)
+    invariant every piece in pieces { has_its_shape(piece, part) }
+    invariant every j in 1..pieces.size { carries_on(pieces[j - 1], pieces[j]) }
+    invariant if pieces.last() is some(last) {
+      identical(start, last.point_at(1.0)) and identical(heading, last.heading_at(1.0))
+    }
+
     // A section that has no room for its bends still has to be drawn, so that it can be flagged.
     portion = length.to_mm(max(flat.straight(part, i), 0))
     straight = Piece { place: :section(i), start, heading, length: portion, turn: 0.0, thickness }
+    prove if pieces.last() is some(last) { carries_on(last, straight) }
     pieces.push(straight)
+    prove every j in 1..pieces.size { carries_on(pieces[j - 1], pieces[j]) }
 
     bend = part.bends.get(i) else break
     curve = Piece {
       place: :bend(i),
       start: straight.point_at(1.0),
-      heading,
+      heading: straight.heading_at(1.0),
       length: bend.radians() * (F64(bend.radius) + thickness / 2.0),
       turn: if bend.direction is :up { bend.radians() } else { -bend.radians() },
       thickness,
     }
 
+    prove carries_on(straight, curve) and carries_on(straight, curve.halves()[0])
     if bend.angle > 90 { pieces.extend(curve.halves()) } else { pieces.push(curve) }
-    (start, heading) = (curve.point_at(1.0), curve.heading_at(1.0))
+    last = pieces[pieces.size - 1]
+    (start, heading) = (last.point_at(1.0), last.heading_at(1.0))
   }
 
   pieces
+}
+
+// The first `count` sections, each with the bend after it. A bend past a right angle comes twice.
+spec fn places_before(part: Part, count: Size) -> [Place] {
+  claim every i in 0..count { result.has(:section(i)) }
+  claim every i in 0..min(count, part.bends.size) { result.has(:bend(i)) }
+
+  if count == 0 { return [] }
+  i = count - 1
+  up_to_section = places_before(part, i) + [Place.section(i)]
+  bend = part.bends.get(i) else return up_to_section
+  up_to_section + if bend.angle > 90 { [Place.bend(i), Place.bend(i)] } else { [Place.bend(i)] }
+}
+
+spec fn has_its_shape(piece: Piece, part: Part) -> Bool {
+  thickness = F64(part.material.thickness)
+  identical(piece.thickness, thickness) and match piece.place {
+    :section(i) => i < part.sections.size and is_straight_of(piece, flat.straight(part, i))
+    :bend(i) => i < part.bends.size and is_curve_of(piece, part.bends[i], thickness)
+  }
+}
+
+spec fn is_straight_of(piece: Piece, portion: Length) -> Bool {
+  piece.turn == 0.0 and identical(piece.length, length.to_mm(max(portion, 0)))
+}
+
+spec fn is_curve_of(piece: Piece, bend: Bend, thickness: F64) -> Bool {
+  arc = bend.radians() * (F64(bend.radius) + thickness / 2.0)
+  turn = if bend.direction is :up { bend.radians() } else { -bend.radians() }
+  share = if bend.angle > 90 { (arc / 2.0, turn / 2.0) } else { (arc, turn) }
+  identical((piece.length, piece.turn), share)
+}
+
+spec fn carries_on(earlier: Piece, later: Piece) -> Bool {
+  opaque
+
+  identical(later.start, earlier.point_at(1.0))
+    and identical(later.heading, earlier.heading_at(1.0))
 }
