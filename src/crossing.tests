@@ -1,8 +1,11 @@
+import random
 import vectors { vec2 }
 import ./bend { Angle, Bend, Direction }
 import ./flat
-import ./length { Dimension }
+import ./handbook
+import ./length { Dimension, Millimeters }
 import ./part { OutsideLength }
+import ./solids
 
 // Every bend is the same. The sheet is 1.5 thick.
 fn coil(sections: List<OutsideLength>, bend: Bend = Bend {}) -> Part {
@@ -145,4 +148,53 @@ test "it agrees with a walk along the metal" (folds: [Fold; 5], count: FoldCount
 test "a part crosses or not, whichever way it's mirrored" (folds: List<Fold>) {
   mirrored = folds.map(fold => Fold { ..fold, is_down: not fold.is_down })
   expect (find(part_of(folds)) is none) == (find(part_of(mirrored)) is none)
+}
+
+// Returns whether the part crosses itself, once the exact model has agreed.
+fn crosses(part: Part) -> Bool {
+  found = find(part)
+  metal = solids.of(part)
+  for i, later in metal {
+    if found is some(pair) and pair.second == later.place {
+      // It's no false alarm, and the two places that it names do meet. One of those may be a
+      // straight with no length, so the overlap itself can be in its neighbor.
+      expect any j in 0..metal.size { metal[..j].any(earlier => earlier.shares(metal[j], 1e-6)) }
+      expect metal[..i].any(earlier => earlier.place == pair.first and earlier.shares(later, -1e-6))
+      return true
+    }
+
+    // Nothing before that overlaps by more than NOTES.md allows.
+    expect not metal[..i].any(earlier => earlier.shares(later, 0.001))
+  }
+
+  expect found is none
+  false
+}
+
+// Returns a part that's clear of itself and one that isn't, which differ in that one section.
+fn draw_clear_and_crossed(edit rng: random.Rng) -> (Part, Part, Size) {
+  loop {
+    part = handbook.draw_part(edit rng, 2 + rng.below(5))
+    section = rng.below(part.sections.size)
+    var other = part
+    handbook.draw_section(edit rng, edit other, section)
+    match (crosses(part), crosses(other)) {
+      (false, true) => return (part, other, section)
+      (true, false) => return (other, part, section)
+      else => {}
+    }
+  }
+}
+
+test "it agrees with an exact model in any sheet, right up to where a crossing begins" (seed: u64) {
+  var rng = random.new(seed)
+  var (clear, crossed, section) = draw_clear_and_crossed(edit rng)
+  while (clear.sections[section].units - crossed.sections[section].units).abs() > 1 {
+    halfway = (clear.sections[section].units + crossed.sections[section].units) / 2
+    var between = clear
+    between.set_section(section, OutsideLength(Millimeters.units(halfway)))
+    if find(between) is none { clear = between } else { crossed = between }
+  }
+
+  expect crosses(crossed) and not crosses(clear)
 }

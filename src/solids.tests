@@ -1,0 +1,102 @@
+// An exact model of the folded metal, to compare the search for a crossing against. It has no hulls
+// and no halving: each section and bend is the region inside four lines or circles.
+import math { pi }
+import vectors { vec2 }
+import ./handbook
+import ./part { Part }
+import ./profile { Place, Point }
+
+// The metal is where `point · normal >= level`, or inside a circle, or outside one.
+type Side =
+  | line(normal: Point, level: F64)
+  | within(center: Point, radius: F64)
+  | beyond(center: Point, radius: F64)
+
+pub type Solid { pub place: Place, sides: List<Side> }
+
+// It follows the face that isn't marked, and goes around each bend's center.
+pub fn of(part: Part) -> List<Solid> {
+  thickness = F64(part.material.thickness)
+  var solids = List<Solid>(), at: Point = vec2(0.0, 0.0), degrees = 0.0
+  for i in 0..part.sections.size {
+    (ahead, left) = (toward(degrees), toward(degrees + 90.0))
+    end = at + ahead * handbook.straight(part, i)
+    faces = [through(at, left), through(at + left * thickness, -left)]
+    solids.push(Solid {
+      place: :section(i),
+      sides: faces + [through(at, ahead), through(end, -ahead)],
+    })
+
+    bend = part.bends.get(i) else break
+    radius = F64(bend.radius)
+    to_center = if bend.direction is :up { radius + thickness } else { -radius }
+    center = end + left * to_center
+    degrees += if bend.direction is :up { F64(bend.angle) } else { -F64(bend.angle) }
+    at = center - toward(degrees + 90.0) * to_center
+    ends = [through(center, ahead), through(center, -toward(degrees))]
+    solids.push(Solid {
+      place: :bend(i),
+      sides: ends + [Side.within(center, radius + thickness), :beyond(center, radius)],
+    })
+  }
+
+  solids
+}
+
+// Whether a round wire this thick would fit inside both. If they share any room, that room has a
+// corner where two of their sides meet.
+pub fn Solid.shares(self, other: Solid, diameter: F64) -> Bool {
+  sides = (@sides + other.sides).map(side => side.moved_in(diameter / 2.0))
+  for i, first in sides {
+    for second in sides[..i] {
+      for corner in meetings(first, second) {
+        if sides.all(side => side.depth(corner) >= -1e-9) { return true }
+      }
+    }
+  }
+
+  false
+}
+
+fn toward(degrees: F64) -> Point {
+  vec2((degrees * pi / 180.0).cos(), (degrees * pi / 180.0).sin())
+}
+
+fn through(point: Point, normal: Point) -> Side { :line(normal, point.dot(normal)) }
+
+fn Side.depth(self, point: Point) -> F64 {
+  match self {
+    :line(normal, level) => point.dot(normal) - level
+    :within(center, radius) => radius - (point - center).length()
+    :beyond(center, radius) => (point - center).length() - radius
+  }
+}
+
+fn Side.moved_in(self, distance: F64) -> Side {
+  match self {
+    :line(normal, level) => :line(normal, level + distance)
+    :within(center, radius) => :within(center, radius - distance)
+    :beyond(center, radius) => :beyond(center, radius + distance)
+  }
+}
+
+// Sides that don't meet give points that are NaN or infinite, which no solid holds.
+fn meetings(first: Side, second: Side) -> List<Point> {
+  match (first, second) {
+    (:line(normal, level), :line(other, other_level)) => {
+      (foot, along) = (normal * level, normal.perpendicular())
+      [foot + along * ((other_level - foot.dot(other)) / along.dot(other))]
+    }
+    (:line(normal, level), :within(center, radius) | :beyond(center, radius)) => {
+      gap = level - center.dot(normal)
+      half_chord = normal.perpendicular() * ((radius - gap) * (radius + gap)).sqrt()
+      [center + normal * gap + half_chord, center + normal * gap - half_chord]
+    }
+    (_, :line(_, _)) => meetings(second, first)
+    (:within(a, a_radius) | :beyond(a, a_radius), :within(b, b_radius) | :beyond(b, b_radius)) => {
+      apart = (b - a).length()
+      gap = (apart + (a_radius - b_radius) * (a_radius + b_radius) / apart) / 2.0
+      meetings(through(a + (b - a) * (gap / apart), (b - a) / apart), first)
+    }
+  }
+}
