@@ -50,15 +50,27 @@ fn Hull.shadow(self, axis: Point) -> (F64, F64) {
   (low, high)
 }
 
-fn are_apart_along(a: Hull, b: Hull, axis: Point) -> Bool {
+// Two pieces can't overlap by more than they're long, so very short ones are allowed less than
+// `max_overlap`, or a run of them could lie right inside another. Any such run has bends in it, so
+// this leaves out two straights, which may have no length at all.
+fn allowed_overlap(a: Piece, b: Piece) -> F64 {
+  if a.length + b.length >= 8.0 * max_overlap { return max_overlap }
+  if a.turn == 0.0 and b.turn == 0.0 { return max_overlap }
+
+  // This still covers their slack, since no curve's middle has a radius under 0.005 mm.
+  (a.length + b.length) / 8.0
+}
+
+fn are_apart_along(a: Hull, b: Hull, axis: Point, allowed: F64) -> Bool {
   (a_low, a_high) = a.shadow(axis)
   (b_low, b_high) = b.shadow(axis)
-  min(a_high - b_low, b_high - a_low) <= max_overlap
+  min(a_high - b_low, b_high - a_low) <= allowed
 }
 
 fn overlap(a: Hull, b: Hull) -> Bool {
-  if a.axes.any(axis => are_apart_along(a, b, axis)) { return false }
-  if b.axes.any(axis => are_apart_along(a, b, axis)) { return false }
+  allowed = allowed_overlap(a.piece, b.piece)
+  if a.axes.any(axis => are_apart_along(a, b, axis, allowed)) { return false }
+  if b.axes.any(axis => are_apart_along(a, b, axis, allowed)) { return false }
   if max(a.slack, b.slack) <= max_slack { return true }
 
   (looser, tighter) = if a.slack > b.slack { (a, b) } else { (b, a) }

@@ -55,6 +55,24 @@ test "a ring may close, but not lap itself, at any size" {
   expect find(coil([outside, across, OutsideLength(outside + 0.001)], half)) is not none
 }
 
+// A ring of equal bends, with no more straight between them than `extra`.
+fn fine_ring(bend: Bend, count: Size, extra: F64) -> Part {
+  setback = handbook.setback(bend, 0.01)
+  end = OutsideLength(handbook.millimeters(setback))
+  side = OutsideLength(handbook.millimeters(2.0 * setback + extra))
+  var ring = coil([end] + List.filled(count - 1, side) + [end], bend)
+  ring.material = ring.material.with_thickness(0.01)
+  ring
+}
+
+test "a ring can't lap itself by being made of very short pieces" {
+  // Each of these pieces is shorter than the overlap that's put down to rounding.
+  bend = Bend { angle: 2, radius: each(0, 0.002) }
+  extra = each(0.0, 0.0003)
+  expect find(fine_ring(bend, 179, extra)) is none
+  expect find(fine_ring(bend, 190, extra)) is not none
+}
+
 test "an edge may sit in the hollow of a curve" {
   // The last bend is centered on (9, 9.75), and curls around the reference edge. That edge's
   // lower corner, (0, -0.75), is 13.83 from the center: past the curve's chord, but not its face.
