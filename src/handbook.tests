@@ -3,7 +3,7 @@
 import math { pi }
 import random { Rng }
 import ./bend { Angle, Bend, Degrees, KFactor, Material, Ratio, Thickness }
-import ./length { Dimension, Millimeters }
+import ./length { Dimension, Millimeters, Unit }
 import ./part { OutsideLength, Part }
 
 pub fn setback(bend: Bend, thickness: Thickness) -> F64 {
@@ -13,6 +13,35 @@ pub fn setback(bend: Bend, thickness: Thickness) -> F64 {
 pub fn straight(part: Part, section: Int) -> F64 {
   ends = [section - 1, section].filter_map(i => part.bends.get(i))
   F64(part.sections[section]) - ends.sum(bend => setback(bend, part.material.thickness))
+}
+
+pub fn allowance(bend: Bend, material: Material) -> F64 {
+  F64(bend.angle) * pi / 180.0
+    * (F64(bend.radius) + F64(material.k_factor) * F64(material.thickness))
+}
+
+// This and `centerline` go by bend deductions, where the program adds up straights and allowances.
+pub fn flat_length(part: Part) -> F64 {
+  part.sections.sum(outside => F64(outside))
+    - part.bends.sum(bend => deduction(bend, part.material))
+}
+
+pub fn centerline(part: Part, index: Size) -> F64 {
+  part.sections[..index + 1].sum(outside => F64(outside))
+    - part.bends[..index].sum(bend => deduction(bend, part.material))
+    - deduction(part.bends[index], part.material) / 2.0
+}
+
+fn deduction(bend: Bend, material: Material) -> F64 {
+  2.0 * setback(bend, material.thickness) - allowance(bend, material)
+}
+
+// Whether `shown` is that many millimeters, to the nearest 0.01 mm or 0.001 in.
+pub fn is_rounding_of(shown: Str, mm: F64, unit: Unit) -> Bool {
+  (mm_per_unit, places) = if unit is :inches { (25.4, 3) } else { (1.0, 2) }
+  number = shown.to_float() else return false
+  shown.cut('.').1?.size == places
+    and (number - mm / mm_per_unit).abs() <= 0.5 / F64(10.pow(places)) + 1e-9
 }
 
 pub fn millimeters(mm: F64) -> Millimeters {

@@ -89,6 +89,14 @@ fn edit_part(path: Path?) -> u8 {
 }
 
 fn list_part(path: Path) -> u8 {
+  // What's printed and the exit code are both for the part that was read.
+  claim if succeeds {
+    last load returned file
+      and file.saved is some(part)
+      and (last print(list) returned _ and list == marking_list.text(Plan.new(part)))
+      and result == if plan.can_be_cut(part) { 0 } else { 3 }
+  }
+
   saved = load(path).saved else fail Failure { message: "there's no such file" }
   plan = Plan.new(saved)
   print(marking_list.text(plan))

@@ -5,8 +5,29 @@ import ./flat { Flat }
 import ./part { Part }
 import ./plan { Plan }
 
+const mark_headings: List<Text> = ["Bend", "Centerline", "Way", "Angle", "Inside radius"]
+
 pub fn text(plan: Plan) -> Text {
+  spec unit = plan.part.unit
+  spec opening =
+    "{plan.verdict()}\n".bytes + plan.reasons().flat_map(reason => "- {reason}\n".bytes)
+
+  // It begins with the verdict and every reason, and that's all if the part can't be folded.
   claim result.starts_with(plan.verdict())
+  claim if plan.blank is none { result == opening }
+  claim if plan.blank is some(blank) {
+    result.bytes.starts_with(
+      opening + "\nFlat length: {unit.show(blank.length)} {unit.symbol}\n".bytes
+    )
+  }
+
+  // It has the table of marks, once.
+  // - That `unicode.format_table` gives each row a line is only tested.
+  claim if plan.blank is some(blank) and plan.part.bends.size > 0 {
+    result.contains(tabulate(mark_headings, marks(plan.part, blank)))
+  }
+
+  claim marks.calls.size <= 1
 
   part = plan.part
   var list = "{plan.verdict()}\n"
@@ -20,7 +41,7 @@ pub fn text(plan: Plan) -> Text {
 
   list.add("\nMeasure every centerline from the reference edge, where section 1 starts.\n")
   list.add("Mark them all on one face. Up folds toward that face.\n\n")
-  list.add(tabulate(["Bend", "Centerline", "Way", "Angle", "Inside radius"], marks(part, blank)))
+  list.add(tabulate(mark_headings, marks(part, blank)))
   list.add("\nThe flat length is the straights plus the allowances, before rounding.\n\n")
   list + tabulate(["Section", "Outside", "Straight", "Bend allowance"], portions(part, blank))
 }
@@ -28,6 +49,9 @@ pub fn text(plan: Plan) -> Text {
 fn marks(part: Part, blank: Flat) -> List<List<Text>> {
   claim result.size == part.bends.size
   claim every i in 0..result.size { result[i][1] == part.unit.show(blank.centerlines[i]) }
+  claim every i in 0..result.size {
+    result[i][0] == "{i + 1}" and result[i][2] == "{part.bends[i].direction}"
+  }
 
   List.filled_by(part.bends.size, i => {
     next = part.bends[i]

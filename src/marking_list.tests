@@ -1,4 +1,7 @@
+import random
 import ./bend { Bend }
+import ./handbook { is_rounding_of }
+import ./length { Unit }
 
 test "a Z" {
   z = Part.new(50, [(Bend {}, 30), (Bend { angle: 45, direction: :down, radius: 3 }, 20)])
@@ -43,4 +46,51 @@ test "a part that can't be folded has nothing to cut or mark" {
 test "a part with no bends is only cut" {
   list = text(Plan.new(Part.new(120, [])))
   expect list.contains("Flat length: 120.00 mm") and list.ends_with("There are no bends to mark.\n")
+}
+
+// Returns the words of each line under these headings, down to the next blank line.
+fn rows_under(list: Str, headings: Str) -> List<List<Str>> {
+  lines = list.lines().map(line => line.words().list())
+  top = lines.find_where(words => words.join(" ") == headings) else return []
+  below = lines[top + 1..]
+  copy below[..below.find_where(words => words.is_empty()) else below.size]
+}
+
+type BendCount = Int where 0 <= it <= 30
+
+test "every line that's printed agrees with the handbook" (
+  seed: u64,
+  count: BendCount,
+  unit: Unit,
+) {
+  var rng = random.new(seed)
+  var part = handbook.draw_part(edit rng, count)
+  part.unit = unit
+  list = text(Plan.new(part))
+
+  [total] =
+    list.lines().filter_map(line => line.strip_prefix("Flat length: ")) else panic("it has one")
+  expect is_rounding_of(total.trim_suffix(" {unit.symbol}"), handbook.flat_length(part), unit)
+
+  // Only a bend's line has a degree sign, so no bend has a second line elsewhere.
+  mark_rows = rows_under(list, "Bend Centerline Way Angle Inside radius")
+  expect mark_rows.size == count and list.count("°") == count
+  for i, row in mark_rows {
+    next = part.bends[i]
+    expect row[0] == "{i + 1}" and is_rounding_of(row[1], handbook.centerline(part, i), unit)
+    expect row[2] == if next.direction is :up { "up" } else { "down" }
+    expect row[3].trim_suffix("°").to_float() == F64(next.angle)
+    expect row[4..] == [unit.show_entered(next.radius)]
+  }
+
+  portion_rows = rows_under(list, "Section Outside Straight Bend allowance")
+  expect portion_rows.size == if count == 0 { 0 } else { count + 1 }
+  for i, row in portion_rows {
+    expect row[0] == "{i + 1}" and row[1] == unit.show_entered(part.sections[i])
+    expect is_rounding_of(row[2], handbook.straight(part, i), unit)
+    expect row.size == if i < count { 4 } else { 3 }
+    if i < count {
+      expect is_rounding_of(row[3], handbook.allowance(part.bends[i], part.material), unit)
+    }
+  }
 }
