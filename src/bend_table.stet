@@ -70,6 +70,22 @@ fn is_flagged(plan: Plan, row: Size) -> Bool {
 }
 
 fn cell_text(plan: Plan, row: Size, heading: Heading) -> Text {
+  // A row's number is flagged if its section is too short, or it or its bend is in the crossing.
+  claim if heading is :number {
+    result
+      == if plan.is_flagged(:section(row)) or plan.is_flagged(:bend(row)) {
+        "!{row + 1}"
+      } else {
+        "{row + 1}"
+      }
+  }
+
+  // Each bend's Mark is its own centerline, and the last row has none.
+  claim if heading is :mark and plan.blank is some(cut) {
+    result
+      == if row < plan.part.bends.size { plan.part.unit.show(cut.centerlines[row]) } else { "" }
+  }
+
   next = plan.part.bends.get(row)
   match (heading, next) {
     (:number, _) => if is_flagged(plan, row) { "!{row + 1}" } else { "{row + 1}" }

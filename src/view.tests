@@ -1,6 +1,10 @@
 // A Session runs the view with no terminal.
+import random
 import ./bend { Bend, Material }
+import ./crossing
+import ./handbook { is_rounding_of }
 import ./part { Part }
+import ./profile
 
 const up = "\x1b[A"
 const down = "\x1b[B"
@@ -170,6 +174,12 @@ test "m shows the marking list for the part as it is now" {
   expect shows(screen_after("mm"), "Side view")
 }
 
+test "a marking list that was scrolled opens at its verdict again" {
+  scrolled = "{"a".repeat(30)}m\x1b[6~"
+  expect not shows(screen_after(scrolled), "DO NOT CUT")
+  expect shows(screen_after("{scrolled}mm"), "DO NOT CUT")
+}
+
 test "i changes how lengths are typed and shown, and not the part's size" {
   expect shows(screen_after("i"), "1 1.9685 90° up 0.0591 1.917")
   expect shows(screen_after("i"), "Flat length 3.047 in")
@@ -180,17 +190,106 @@ test "i changes how lengths are typed and shown, and not the part's size" {
   expect shows(screen_after("i2\r{down}1\rc2.9\r2\r1\r\r\r"), "Flat length 2.900 in")
 }
 
-test "whatever keys are pressed, the screen is for the part as it is now" (choices: List<u8>) {
+// Returns the lines in the leftmost panel, without its scrollbar or padding.
+fn panel_lines(screen: Str) -> List<Str> {
+  screen.lines().filter_map(line => {
+    inside = (try line.strip_prefix("│")).cut_text("│").0
+    inside.cut_text("┃").0.trim_prefix(" ").trim_end()
+  })
+}
+
+// Returns the words in each row of the table that's in view.
+fn table_rows(screen: Str) -> List<List<Str>> {
+  panel_lines(screen)[1..].map(line => line.words().list()).filter(words => not words.is_empty())
+}
+
+fn has_room(part: Part, section: Size) -> Bool { handbook.straight(part, section) > -1e-10 }
+
+fn is_too_short(part: Part, section: Size) -> Bool {
+  not has_room(part, section)
+    or (part.bends.size > 0 and part.sections[section] < part.shortest_section)
+}
+
+// Checks the verdict, the reason under it and each row in view, without asking a Plan.
+fn check_table_screen(screen: Str, app: App) {
+  part = app.plan.part
+  can_fold = every i in 0..part.sections.size { has_room(part, i) }
+  collision = if can_fold { crossing.find(part) } else { none }
+  crossed = if collision is some(pair) { [pair.first, pair.second] } else { List<profile.Place>() }
+  first_short = List.filled_by(part.sections.size, i => is_too_short(part, i)).find(true)
+
+  is_ready = collision is none and first_short is none
+  expect screen.contains("READY TO CUT") == is_ready and screen.contains("DO NOT CUT") != is_ready
+  total = screen.cut_text("Flat length ").1?.words().first()
+  expect (total is not none) == can_fold
+  if total is some(shown) {
+    expect is_rounding_of(shown, handbook.flat_length(part), part.unit)
+  }
+
+  if app.warning.is_empty() {
+    expect screen.contains("The profile crosses itself") == (collision is not none)
+    if collision is none and first_short is some(i) { expect screen.contains("\nSection {i + 1} ") }
+  }
+
+  rows = table_rows(screen)
+  top = (rows[0][0].trim_prefix("!").to_int() else panic("a row starts with its number")) - 1
+  expect top <= app.row < top + rows.size and rows.size >= min(part.sections.size, 15)
+  for offset, row in rows {
+    i = top + offset
+    is_flagged = is_too_short(part, i) or crossed.has(:section(i)) or crossed.has(:bend(i))
+    expect row[0] == if is_flagged { "!{i + 1}" } else { "{i + 1}" }
+    expect row[1] == part.unit.show_entered(part.sections[i])
+    expect row.size == if i < part.bends.size { 6 } else { 2 }
+
+    next = part.bends.get(i) else continue
+    expect row[2] == bend.angle_text(next.angle) and row[3] == next.direction.name
+    expect row[4] == part.unit.show_entered(next.radius)
+    expect if can_fold {
+      is_rounding_of(row[5], handbook.centerline(part, i), part.unit)
+    } else {
+      row[5] == "-"
+    }
+  }
+}
+
+// Checks the screen at the start, and after each key.
+fn press_any_keys(take part: Part, choices: [u8]) {
   typing: List<Str> = ["5", "90", "180", ".", "0", "\r", "\t", up, down, left, escape, "\x7f"]
   keys = typing + ["\x1b[6~", "a", "a", "x", "f", "u", "t", "k", "s", "c", "m", "i"]
-  var app = App.new(Part.bracket()), session = ui.Session.new((80, 24), theme)
+  var app = App.new(part), session = ui.Session.new((80, 24), theme)
+  check_table_screen(render(edit session, edit app).text(), app)
   for choice in choices.first_items(40) {
+    was_reading = app.mode is :reading_list
     session.send_keys(keys[choice % keys.size], uses_alt: false)
     screen = render(edit session, edit app).text()
     fresh = Plan.new(app.plan.part)
+    if app.mode is :browsing | :typing(_) { check_table_screen(screen, app) }
+    if app.mode is :reading_list {
+      (list, in_view) = (marking_list.text(fresh), panel_lines(screen).join("\n"))
+      expect if was_reading {
+        list.contains(in_view.trim())
+      } else {
+        list.starts_with(in_view.trim())
+      }
+
+      // Only some of a list that has a scrollbar is in view.
+      if screen.contains("┃") { continue }
+    }
+
     expect screen.contains("READY TO CUT") == fresh.is_ready()
     if fresh.blank is some(cut) { expect screen.contains(fresh.part.unit.show(cut.length)) }
   }
+}
+
+test "whatever keys are pressed, the screen is for the part as it is now" (choices: List<u8>) {
+  press_any_keys(Part.bracket(), choices)
+}
+
+type BendCount = Int where 0 <= it <= 24
+
+test "the flags and marks are right in every row of any part" (seed: u64, count: BendCount) {
+  var rng = random.new(seed)
+  press_any_keys(handbook.draw_part(edit rng, count), rng.bytes(12))
 }
 
 test "every screen can be drawn at any size" (columns: u8, rows: u8) {
