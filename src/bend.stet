@@ -1,4 +1,6 @@
 // One bend, and the sheet that it's made in.
+part proofs/bend
+
 import ./length { Dimension, Length }
 
 // How far the metal turns from flat, so 90 is a right angle and 180 is a hem.
@@ -53,12 +55,30 @@ pub fn setback(bend: Bend, thickness: Thickness) -> Length {
   length.from_mm(length.to_mm(outside_radius) * (bend.radians() / 2.0).tan())
 }
 
+// The largest hem takes 628 meters.
+const max_allowance = 700_000_000_000_000_000
+
 // How much of the blank goes into a bend: the arc of the layer that keeps its length.
 pub fn allowance(bend: Bend, material: Material) -> Length {
   claim result >= 0
+  claim result <= max_allowance
+  claim never panics
+  claim is_arc(
+    F64(result),
+    bend.radians(),
+    F64(bend.radius),
+    F64(material.thickness),
+    F64(material.k_factor),
+  )
 
   neutral_radius = F64(bend.radius) + F64(material.k_factor) * F64(material.thickness)
+  prove 0.0 <= bend.radians() * neutral_radius <= 1e6
   length.from_mm(bend.radians() * neutral_radius)
+}
+
+// Whether a Length is radians × (R + K × T), to within a billionth of a millimeter.
+spec fn is_arc(steps: F64, radians: F64, radius: F64, thickness: F64, k: F64) -> Bool {
+  (steps - radians * (radius + k * thickness) * 1e12).abs() <= 1000.0
 }
 
 pub fn angle_text(angle: Angle) -> Text { "{angle.text().without_trailing_zeros()}°" }

@@ -18,18 +18,54 @@ pub table Implausible | message: Str {
   above_one           | "That gives a K-factor above 1. Is the strip too long, or a leg too short?"
 }
 
-// Whatever isn't in the two straights went into the bend, so this solves `bend.allowance` for K.
+// The test bend as it would be entered in the table.
+fn TestBend.part(self, material: Material) -> Part {
+  claim result.sections == [@first_leg, @second_leg] and result.bends == [@bend]
+  claim result.material == material
+
+  var part = Part.new(@first_leg, [(@bend, @second_leg)])
+  part.material = material
+  part
+}
+
+// Whatever isn't in the two straights went into the bend. An allowance grows evenly with K, so K is
+// how far that is from the allowance at 0 to the one at 1.
 pub fn calibrate(strip: TestBend, thickness: Thickness) -> Material {
-  var bent = Part.new(strip.first_leg, [(strip.bend, strip.second_leg)])
-  bent.material = Material { thickness }
+  spec cut = length.exact(strip.blank)
+
+  // The table then gives the strip the length that was cut, to within a millionth of a millimeter.
+  claim if succeeds { result.thickness == thickness and result.is_calibrated }
+  claim if succeeds and flat.unfold(strip.part(result)) returns unfolded {
+    unfolded is some(blank) and (blank.length - cut).abs() < 1_000_000
+  }
+
+  // It's refused only if the strip can't be folded, or no K-factor would give it that length.
+  claim if flat.unfold(strip.part(Material { thickness, k_factor: 0 })) returns shortest {
+    (fails :leg_too_short) == (shortest is none)
+      and (fails :below_zero) == (shortest is some(blank) and cut < blank.length)
+  }
+
+  claim if flat.unfold(strip.part(Material { thickness, k_factor: 1 })) returns longest {
+    (fails :above_one) == (longest is some(blank) and cut > blank.length)
+  }
+
+  bent = strip.part(Material { thickness })
   (first, second) = (flat.straight(bent, 0), flat.straight(bent, 1))
   if first < 0 or second < 0 { fail Implausible.leg_too_short }
 
-  allowance = length.to_mm(length.exact(strip.blank) - first - second)
-  k_factor = (allowance / strip.bend.radians() - F64(strip.bend.radius)) / F64(thickness)
-  if k_factor < 0.0 { fail Implausible.below_zero }
-  if k_factor > 1.0 { fail Implausible.above_one }
+  allowance = length.exact(strip.blank) - first - second
+  least = bend.allowance(strip.bend, Material { thickness, k_factor: 0 })
+  most = bend.allowance(strip.bend, Material { thickness, k_factor: 1 })
+  proof bend.allowance_grows_evenly(strip.bend, Material { thickness })
+  if allowance < least { fail Implausible.below_zero }
+  if allowance > most { fail Implausible.above_one }
 
-  ratio = Ratio.from_float(k_factor, :half_even) else panic("it's from 0 to 1")
-  Material { thickness, k_factor: KFactor(ratio), is_calibrated: true }
+  ratio = Ratio.from_ratio(Int(allowance - least), Int(most - least), :half_even)
+    else panic("it's from 0 to 1")
+  material = Material { thickness, k_factor: KFactor(ratio), is_calibrated: true }
+  proof bend.allowance_grows_evenly(strip.bend, material)
+  prove (ratio.units * (most - least) - (allowance - least) * 1_000_000_000_000).abs()
+    <= most - least
+  prove (bend.allowance(strip.bend, material) - allowance).abs() < 1_000_000
+  material
 }

@@ -1,4 +1,6 @@
+import random
 import ./bend { Angle, Degrees }
+import ./handbook
 import ./length { Dimension, Millimeters }
 
 fn strip_of(blank: OutsideLength, legs: OutsideLength) -> TestBend {
@@ -53,4 +55,54 @@ test "the table gives a test bend back the length that was cut for it" (
   found = calibrate(strip, sheet)
   expect length.to_mm(flat_length(strip, found) - length.exact(strip.blank)).abs() < 1e-9
   expect F64(found.k_factor - real.k_factor).abs() < 0.001
+}
+
+// Returns a strip that's cut to this many millionths of a millimeter.
+fn TestBend.cut_to(self, millionths: Int) -> TestBend {
+  TestBend { ..self, blank: OutsideLength(Millimeters.units(millionths)) }
+}
+
+test "a sharp bend that takes no metal has a K-factor of exactly 0" {
+  sharp = TestBend { blank: 96, first_leg: 50, second_leg: 50, bend: Bend { radius: 0 } }
+  expect calibrate(sharp, 2) == Material { thickness: 2, k_factor: 0, is_calibrated: true }
+  expect calibrate(sharp.cut_to(95_999_999), 2) fails :below_zero
+}
+
+test "any bend is accepted from a K-factor of 0 up to 1, and no further" (seed: u64) {
+  var rng = random.new(seed)
+  var part = handbook.draw_part(edit rng, 1)
+  var turn = part.bends[0]
+  turn.radius = each(0, turn.radius)
+  part.set_bend(0, turn)
+
+  // A little more on one leg leaves room for a strip that's too short.
+  first_leg = OutsideLength(part.sections[0] + 0.001)
+  part.set_section(0, first_leg)
+  strip = TestBend { blank: 1, first_leg, second_leg: part.sections[1], bend: turn }
+  sheet = part.material.thickness
+
+  shortest = Int(flat_length(strip, Material { thickness: sheet, k_factor: 0 })).ceil_div(1_000_000)
+  longest = Int(flat_length(strip, Material { thickness: sheet, k_factor: 1 })) / 1_000_000
+  expect calibrate(strip.cut_to(shortest - 1), sheet) fails :below_zero
+  expect calibrate(strip.cut_to(longest + 1), sheet) fails :above_one
+
+  // In the slightest bends, no length that can be typed lies between the two.
+  if shortest > longest { return }
+  for cut in [shortest, rng.between(shortest, longest), longest] {
+    part.material = calibrate(strip.cut_to(cut), sheet)
+    expect (handbook.flat_length(part) - F64(cut) / 1e6).abs() < 1e-8
+  }
+}
+
+test "a hem in the thickest sheet" {
+  strip = TestBend {
+    blank: 100_000,
+    first_leg: 100_000,
+    second_leg: 100_000,
+    bend: Bend { angle: 180, radius: 0 },
+  }
+
+  material = calibrate(strip, 100_000)
+  expect material.k_factor == 0.318309886184  // 1 / π
+  expect length.Unit.millimeters.show(flat_length(strip, material)) == "100000.00"
 }

@@ -18,6 +18,7 @@ pub fn to_mm(length: Length) -> F64 { F64(length) / F64(steps_per_mm) }
 pub fn from_mm(mm: F64) -> Length {
   claim result >= 0
 
+  prove if 0.0 <= mm <= 1e6 { 0.0 <= (mm * F64(steps_per_mm)).round() <= 2e18 }
   (mm * F64(steps_per_mm)).round().to_int(0) else panic("one bend's length is in range")
 }
 

@@ -17,8 +17,8 @@ fn render(edit session: ui.Session, edit app: App) -> tui.Frame {
 }
 
 // Returns the state and the screen after these keys are typed.
-fn run_keys(keys: Str) -> (App, tui.Frame) {
-  var app = App.new(Part.bracket()), session = ui.Session.new((80, 24), theme)
+fn run_keys(keys: Str, part: Part = Part.bracket()) -> (App, tui.Frame) {
+  var app = App.new(part), session = ui.Session.new((80, 24), theme)
   session.send_keys(keys, uses_alt: false)
   frame = render(edit session, edit app)
   (app, frame)
@@ -149,6 +149,31 @@ test "a test bend calibrates the table" {
 
 test "a test bend can have its own angle and radius" {
   expect shows(screen_after("c78.7\r50\r30\r60\r2"), "K-factor 0.412 (calibrated)")
+}
+
+test "any test bend that's typed in is given the length that was cut" (seed: u64) {
+  var rng = random.new(seed)
+  var strip = handbook.draw_part(edit rng, 1)
+  strip.material = strip.material.with_k_factor(0.5)
+  cut = handbook.millimeters(handbook.flat_length(strip))
+  (turn, legs) = (strip.bends[0], strip.sections)
+
+  // Its angle and radius are typed over the bracket's, or taken from the part's own first bend.
+  is_typed = each(true, false)
+  var before = if is_typed { Part.bracket() } else { copy strip }
+  before.material = strip.material.with_k_factor(0.1)
+  shape = if is_typed { "{turn.angle}\r{turn.radius}" } else { "\r" }
+  var after = run_keys("c{cut}\r{legs[0]}\r{legs[1]}\r{shape}\r", before).0.plan.part
+
+  // Rounding the strip up can take the very slightest bends past a K-factor of 1.
+  strip.material = strip.material.with_k_factor(1)
+  expect after.material.is_calibrated == (F64(cut) <= handbook.flat_length(strip))
+  if not after.material.is_calibrated { return }
+
+  strip.material = after.material
+  expect (handbook.flat_length(strip) - F64(cut)).abs() < 1e-8
+  after.material = before.material
+  expect after == before
 }
 
 test "a test bend that's canceled or refused changes nothing" {
