@@ -31,10 +31,15 @@ pub data Material {
 
 // The K-factor is kept as the best guess there is, but a test bend only vouches for its own sheet.
 pub fn Material.with_thickness(self, thickness: Thickness) -> Material {
+  claim result.thickness == thickness and result.k_factor == @k_factor
+  claim if thickness == @thickness { result == self } else { not result.is_calibrated }
+
   Material { ..self, thickness, is_calibrated: @is_calibrated and thickness == @thickness }
 }
 
 pub fn Material.with_k_factor(self, k_factor: KFactor) -> Material {
+  claim result.k_factor == k_factor and result.thickness == @thickness and not result.is_calibrated
+
   Material { ..self, k_factor, is_calibrated: false }
 }
 

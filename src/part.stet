@@ -26,6 +26,34 @@ pub fn Part.new(first: OutsideLength, folds: [(Bend, OutsideLength)]) -> Part {
 // What the table holds before anything is entered.
 pub fn Part.bracket() -> Part { Part.new(50, [(Bend {}, 30)]) }
 
+// Whether all but the sections and bends is the same.
+pub spec fn Part.has_settings_of(self, other: Part) -> Bool {
+  @unit == other.unit
+    and @material == other.material
+    and @shortest_section == other.shortest_section
+}
+
+pub spec fn Part.has_rows_of(self, other: Part) -> Bool {
+  @sections == other.sections and @bends == other.bends
+}
+
+// Whether this is `shorter` with a section after section `index`, and a bend between the two.
+pub spec fn Part.adds_row_to(self, shorter: Part, index: Size) -> Bool {
+  @has_settings_of(shorter)
+    and index < @bends.size
+    and @sections.without(index + 1) == shorter.sections
+    and @bends.without(index) == shorter.bends
+}
+
+// Whether this is `longer` without section `index` and the bend after it, or before the last one.
+pub spec fn Part.removes_row_from(self, longer: Part, index: Size) -> Bool {
+  @has_settings_of(longer)
+    and index < longer.sections.size
+    and longer.bends.size > 0
+    and @sections == longer.sections.without(index)
+    and @bends == longer.bends.without(if index < longer.bends.size { index } else { index - 1 })
+}
+
 pub fn Part.set_section(edit self, index: Size, outside: OutsideLength) {
   @sections[index] = outside
 }
@@ -37,6 +65,9 @@ pub fn Part.set_bend(edit self, index: Size, bend: Bend) { @bends[index] = bend 
 pub fn Part.add_after(edit self, index: Size) {
   require index < @sections.size
   claim @bends.size == old @bends.size + 1
+  claim @adds_row_to(old self, index)
+  claim @sections[index + 1] == @sections[index]
+  claim if index < old @bends.size { @bends[index + 1] == @bends[index] }
 
   similar = @bends.get(index) else @bends.last() else Bend { radius: @material.thickness }
   @bends.insert(index, similar)
@@ -46,6 +77,7 @@ pub fn Part.add_after(edit self, index: Size) {
 // Removes a section and the bend after it, or the bend before it if it's the last.
 pub fn Part.remove(edit self, index: Size) {
   require index < @sections.size, @bends.size > 0
+  claim @removes_row_from(old self, index)
 
   _ = @bends.remove(min(index, @bends.size - 1))
   _ = @sections.remove(index)
