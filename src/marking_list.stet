@@ -35,6 +35,9 @@ pub fn text(plan: Plan) -> Text {
 
   blank = plan.blank else return list
   list.add("\nFlat length: {part.unit.show(blank.length)} {part.unit.symbol}\n")
+
+  // The rest only adds to this. Saying so keeps the proof quick.
+  prove list.bytes == opening + "\nFlat length: {unit.show(blank.length)} {unit.symbol}\n".bytes
   list.add("Thickness: {part.unit.show_entered(part.material.thickness)} {part.unit.symbol}\n")
   list.add("K-factor: {part.material.k_factor_text()}\n")
   if part.bends.is_empty() { return list + "\nThere are no bends to mark.\n" }

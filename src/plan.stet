@@ -100,7 +100,7 @@ pub fn Plan.is_flagged(self, place: Place) -> Bool {
 
 // Says why the part isn't ready, in a sentence for each reason.
 pub fn Plan.reasons(self) -> List<Text> {
-  claim result.is_empty() == can_be_cut(@part)
+  claim result.is_empty() == @is_ready()
   claim result.size == @problems.size + if @collision is none { 0 } else { 1 }
   claim every problem: Problem {
     if has_problem(@part, problem) { result.has(@describe(problem)) }
