@@ -135,6 +135,18 @@ test "a part stops being ready as soon as it crosses itself" {
   expect shows(screen, "!1 50") and shows(screen, "!4 60")
 }
 
+fn color_after(keys: Str, words: Str) -> tui.Color? {
+  run_keys(keys).1
+    .runs()
+    .flat_map(line => line)
+    .first_where(run => run.text.contains(words))?.style.color
+}
+
+test "only a part that's ready gets a green verdict" {
+  expect color_after("", "READY TO CUT") == :green
+  expect color_after(each("8\r", "2\r", "aa{down}20\r{up}30\r{down}60\r"), "DO NOT CUT") == :red
+}
+
 // The bracket's own bend, made in a strip that was 77.2 long.
 const calibrating = "c77.2\r50\r30\r"
 
@@ -150,6 +162,12 @@ test "a test bend calibrates the table" {
 
 test "a test bend can have its own angle and radius" {
   expect shows(screen_after("c78.7\r50\r30\r60\r2"), "K-factor 0.412 (calibrated)")
+}
+
+test "a test bend's radius is in the part's unit too" {
+  in_inches = part_after("ic3.85\r2\r2\r90\r1/8\r").material
+  expect in_inches.is_calibrated
+  expect in_inches == part_after("c97.79\r50.8\r50.8\r90\r3.175\r").material
 }
 
 test "any test bend that's typed in is given the length that was cut" (seed: u64) {
