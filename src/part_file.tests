@@ -31,6 +31,35 @@ test "of two members who edit one file at once, one is told that they weren't sa
   expect on_disk() == if were_saved[0] { strip(2) } else { strip(3) }
 }
 
+test "a part that was refused is someone else's once they save it" {
+  run_as_written()
+  var theirs = PartFile.empty()
+  theirs.save("part.json", strip(50))
+  var mine = PartFile.load("part.json")
+  theirs.save("part.json", strip(70))
+  expect mine.save("part.json", strip(60)) fails ChangedElsewhere {}
+  expect mine.save("part.json", strip(65)) fails ChangedElsewhere {}
+
+  theirs.save("part.json", strip(60))
+  expect mine.save("part.json", strip(65)) fails ChangedElsewhere {}
+  expect on_disk() == strip(60)
+}
+
+test "a part that didn't fit on the disk is someone else's once they save it" {
+  run_as_written()
+  var theirs = PartFile.empty()
+  theirs.save("part.json", strip(50))
+  var mine = PartFile.load("part.json")
+  room = replace(edit Fs.free_bytes, 0)
+  expect mine.save("part.json", strip(60)) fails io.Error { reason: :full, .. }
+  expect mine.save("part.json", strip(65)) fails io.Error { reason: :full, .. }
+
+  Fs.free_bytes = room
+  theirs.save("part.json", strip(60))
+  expect mine.save("part.json", strip(65)) fails ChangedElsewhere {}
+  expect on_disk() == strip(60)
+}
+
 test "a failed save isn't mistaken for someone else's, and doesn't damage the file" {
   var file = PartFile.empty()
   file.save("part.json", strip(1))
