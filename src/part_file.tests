@@ -60,6 +60,40 @@ test "a part that didn't fit on the disk is someone else's once they save it" {
   expect on_disk() == strip(60)
 }
 
+type Member = Int where 0 <= it <= 2
+
+// There are only a few, so that members often come up with the same part.
+type Version = Int where 1 <= it <= 4
+
+type Action = open | save(Version)
+
+test "a member can replace the part that they last opened or saved, and no other" (
+  steps: List<(Member, Action)>,
+) {
+  run_as_written()
+  var files = List.filled(3, PartFile.empty()), last_seen: List<Part?> = [none, none, none]
+  for (member, action) in steps {
+    before = on_disk()
+    :save(version) = action else {
+      (files[member], last_seen[member]) = (PartFile.load("part.json"), before)
+      continue
+    }
+
+    // A member who has changed nothing has nothing to save.
+    part = strip(OutsideLength(version))
+    if files[member].saved == part { continue }
+
+    if before == last_seen[member] or before == part {
+      files[member].save("part.json", part)
+      expect on_disk() == part
+      last_seen[member] = part
+    } else {
+      expect files[member].save("part.json", part) fails ChangedElsewhere {}
+      expect on_disk() == before
+    }
+  }
+}
+
 test "a failed save isn't mistaken for someone else's, and doesn't damage the file" {
   var file = PartFile.empty()
   file.save("part.json", strip(1))
