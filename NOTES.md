@@ -24,5 +24,6 @@
 - A test bend is refused if it gives a K-factor outside 0 to 1.
 - Up folds toward the marked face, which is the top of section 1 in the sketch.
 - A new row copies the selected one. The material, the tooling and the unit belong to the part, and are saved with it.
-- A file that isn't a valid part is left alone, and so is one that someone else changed after it was opened. The screen says when a save fails, and if the last one does, the part is printed as JSON and the exit code is 1.
+- A file that isn't a valid part is left alone, and so is one that someone else changed after it was opened. Saving carries on if the file comes to hold just what's on my screen, or what I last opened or saved.
+- The screen says when a save fails, and if the last one does, the part is printed as JSON and the exit code is 1.
 - Ctrl-C saves the part, but doesn't print the marking list.

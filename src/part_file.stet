@@ -9,9 +9,10 @@ const max_wait = 1s
 pub type PartFile {
   // The part that the file is known to hold.
   pub readonly saved: Part? = none,
-  // What the file may hold if nobody else has changed it. A save that fails may still have reached
-  // the disk, so there can be several.
-  expected: List<List<u8>> = [],
+  // What the file held when it was last read or written, apart from anyone else's changes.
+  seen: List<u8>? = none,
+  // A write that failed may still have reached the disk. The next look at the file settles it.
+  unconfirmed: List<u8>? = none,
 }
 
 pub data ChangedElsewhere {}
@@ -28,7 +29,7 @@ pub fn PartFile.empty() -> PartFile { PartFile {} }
 // quietly change the part.
 pub fn PartFile.load(path: Path) -> PartFile {
   bytes = io.read(path) catch io.Error { reason: :missing, .. } { return PartFile.empty() }
-  PartFile { saved: json.decode_strict<Part>(bytes), expected: [bytes] }
+  PartFile { saved: json.decode_strict<Part>(bytes), seen: bytes }
 }
 
 // The shop is shared, so this never replaces a version that it hasn't seen.
@@ -37,11 +38,16 @@ pub fn PartFile.save(edit self, path: Path, part: Part) {
 
   bytes = to_json(part).into_bytes()
   @saved = none
-  @expected.push_unique(bytes)
   io.update(path, wait: max_wait, had => {
-    if had is some(found) and not @expected.any(ours => ours == found) { fail ChangedElsewhere {} }
+    unconfirmed = @unconfirmed.take()
+    if had is some(found) {
+      if @seen != found and unconfirmed != found and bytes != found { fail ChangedElsewhere {} }
+      @seen = copy found
+    }
+
+    @unconfirmed = bytes
     bytes
   })
 
-  (@saved, @expected) = (part, [bytes])
+  (@saved, @seen, @unconfirmed) = (part, bytes, none)
 }

@@ -104,3 +104,16 @@ test "a failed save isn't mistaken for someone else's, and doesn't damage the fi
   file.save("part.json", next)
   expect on_disk() == next
 }
+
+test "saving carries on after several failures in a row" {
+  var file = PartFile.empty()
+  file.save("part.json", strip(1))
+  simulate(() => {
+    for version in 2..=4 {
+      file.save("part.json", strip(OutsideLength(version))) catch _ {}
+    }
+  })
+
+  file.save("part.json", strip(5))
+  expect on_disk() == strip(5)
+}
