@@ -62,6 +62,15 @@ test "a part that can't be saved is printed at the end" {
   expect Stdout.out.contains("Not saved") and Stdout.out.contains("61.000000")
 }
 
+test "a save that fails is reported while the marking list is open" {
+  run_as_written()
+  Fs.free_bytes = 0
+  Stdin.after(100ms, "61\rm")
+  Stdin.after(2s, "q")
+  expect main() == 1 and Stdout.out.contains("Marking list")
+  expect Stdout.out.contains("Not saved")
+}
+
 test "a file that isn't a part is left alone" {
   run_as_written()
   contents = each(

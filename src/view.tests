@@ -224,6 +224,12 @@ test "a marking list that was scrolled opens at its verdict again" {
   expect shows(screen_after("{scrolled}mm"), "DO NOT CUT")
 }
 
+test "the verdict and the flat length stay in view in a long marking list" {
+  // The first is scrolled down, and the second has a page of reasons above its flat length.
+  screen = screen_after(each("{"a".repeat(30)}m\x1b[6~", "s60\r{"a".repeat(30)}m"))
+  expect shows(screen, "DO NOT CUT") and shows(screen, "Flat length")
+}
+
 test "i changes how lengths are typed and shown, and not the part's size" {
   expect shows(screen_after("i"), "1 1.9685 90° up 0.0591 1.917")
   expect shows(screen_after("i"), "Flat length 3.047 in")
