@@ -1,5 +1,6 @@
 // A Session runs the view with no terminal.
 import random
+import ./app { Mode }
 import ./bend { Bend, Material }
 import ./crossing
 import ./handbook { is_rounding_of }
@@ -321,9 +322,6 @@ fn press_any_keys(take part: Part, choices: [u8]) {
       } else {
         list.starts_with(in_view.trim())
       }
-
-      // Only some of a list that has a scrollbar is in view.
-      if screen.contains("┃") { continue }
     }
 
     expect screen.contains("READY TO CUT") == fresh.is_ready()
@@ -340,6 +338,33 @@ type BendCount = Int where 0 <= it <= 24
 test "the flags and marks are right in every row of any part" (seed: u64, count: BendCount) {
   var rng = random.new(seed)
   press_any_keys(handbook.draw_part(edit rng, count), rng.bytes(12))
+}
+
+// A mode that's added has to be given a row here, and so gets the test below.
+table keys_into(mode: Mode) -> Str {
+  :browsing       => ""
+  :typing(_)      => "t"
+  :calibrating(_) => "c"
+  :reading_list   => "m"
+}
+
+test "every screen has the verdict, the flat length and a failed save, however it's scrolled" (
+  seed: u64,
+  count: BendCount,
+  mode: Mode,
+  is_scrolled: Bool,
+  is_saved: Bool,
+) {
+  var rng = random.new(seed)
+  var app = App.new(handbook.draw_part(edit rng, count)), session = ui.Session.new((80, 24), theme)
+  app.save_error = if is_saved { none } else { "the disk is full" }
+  session.send_keys(keys_into(mode) + if is_scrolled { "\x1b[6~\x1b[6~" } else { "" })
+  screen = render(edit session, edit app).text()
+
+  expect screen.contains(app.plan.verdict())
+  total = app.plan.blank?.length else panic("a drawn part can be folded")
+  expect screen.contains("{app.plan.part.unit.show(total)} mm")
+  expect screen.contains("Not saved: the disk is full") != is_saved
 }
 
 // A slow model of editing. Each row is a section and the bend after it, and the last has no bend.
