@@ -27,8 +27,17 @@ pub fn show(edit app: App) {
     true
   })
 
-  if app.mode is :reading_list { return list_screen(edit app) }
+  if app.mode is :reading_list { list_panel(app.plan) } else { table_and_sketch(edit app) }
+  status(app)
+  match app.mode {
+    :browsing => commands(edit app)
+    :typing(_) => prompt(edit app)
+    :calibrating(_) => calibration(edit app)
+    :reading_list => list_commands(edit app)
+  }
+}
 
+fn table_and_sketch(edit app: App) {
   settings(app)
   ui.row(height: :fill, () => {
     bend_table.show(edit app)
@@ -36,18 +45,6 @@ pub fn show(edit app: App) {
       ui.canvas((edit frame) => sketch.draw(edit frame, app.plan, app.selected_place()))
     })
   })
-
-  verdict(app.plan)
-  message(app)
-  if app.save_error is some(reason) {
-    ui.label("Not saved: {reason}", style: Style { color: :yellow, bold: true })
-  }
-
-  match app.mode {
-    :browsing | :reading_list => commands(edit app)
-    :typing(_) => prompt(edit app)
-    :calibrating(_) => calibration(edit app)
-  }
 }
 
 // Each setting comes after the key that changes it.
@@ -64,6 +61,15 @@ fn settings(app: App) {
 fn setting(key: Str, text: Str) {
   key_run = Run { text: key, style: Style { color: :cyan, bold: true } }
   ui.styled_text([key_run, Run { text: " {text}" }], wraps: false)
+}
+
+// This is on every screen, and never scrolls.
+fn status(app: App) {
+  verdict(app.plan)
+  if app.mode is not :reading_list { message(app) }
+  if app.save_error is some(reason) {
+    ui.label("Not saved: {reason}", style: Style { color: :yellow, bold: true })
+  }
 }
 
 fn verdict(plan: Plan) {
@@ -141,13 +147,15 @@ fn calibration(edit app: App) {
   app.mode = :browsing
 }
 
-fn list_screen(edit app: App) {
-  list = marking_list.text(app.plan)
+fn list_panel(plan: Plan) {
+  list = marking_list.text(plan)
   lines = list.lines()
   ui.panel("Marking list", height: :fill, padding: (1, 0), () => {
     ui.scroll_list("list", lines.size, i => ui.label(lines[i]))
   })
+}
 
+fn list_commands(edit app: App) {
   if ui.is_pressed(:escape, help: "back") or ui.is_pressed(:char('m')) { app.mode = :browsing }
   if ui.is_pressed(:char('q'), help: "quit and print") { ui.quit() }
   ui.key_help()

@@ -221,8 +221,8 @@ test "m shows the marking list for the part as it is now" {
 
 test "a marking list that was scrolled opens at its verdict again" {
   scrolled = "{"a".repeat(30)}m\x1b[6~"
-  expect not shows(screen_after(scrolled), "DO NOT CUT")
-  expect shows(screen_after("{scrolled}mm"), "DO NOT CUT")
+  expect not panel_lines(screen_after(scrolled)).has("DO NOT CUT")
+  expect panel_lines(screen_after("{scrolled}mm"))[0] == "DO NOT CUT"
 }
 
 test "the verdict and the flat length stay in view in a long marking list" {
