@@ -22,6 +22,25 @@ test "a Z is drawn to scale, with its reference edge and its short section label
   ]
 }
 
+// The side view's size on a screen of 80 by 24.
+const usual_size = (40, 18)
+
+fn labels(part: Part) -> List<Text> {
+  drawn(part, usual_size).text().words().map(word => Text(word))
+}
+
+test "a short step between two long sections is flagged" {
+  step =
+    Part.new(20, [(Bend {}, 8), (Bend { direction: :down }, 400), (Bend { direction: :down }, 50)])
+  expect labels(step).has("!2")
+}
+
+test "the reference edge is labeled when it's hemmed" {
+  hem = Bend { angle: 180, radius: 0 }
+  tray = Part.new(12, [(hem, 30), (Bend {}, 400), (Bend {}, 30), (hem, 12)])
+  expect labels(tray).has("ref")
+}
+
 test "any part can be drawn at any size" (
   first: OutsideLength,
   folds: [(Bend, OutsideLength); 3],
