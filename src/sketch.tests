@@ -1,4 +1,6 @@
+import random
 import ./bend { Bend, Material }
+import ./handbook
 import ./part { OutsideLength, Part }
 
 fn drawn(part: Part, size: (Int, Int)) -> Frame {
@@ -39,6 +41,28 @@ test "the reference edge is labeled when it's hemmed" {
   hem = Bend { angle: 180, radius: 0 }
   tray = Part.new(12, [(hem, 30), (Bend {}, 400), (Bend {}, 30), (hem, 12)])
   expect labels(tray).has("ref")
+}
+
+type BendCount = Int where 0 <= it <= 30
+
+test "the reference edge and the first ten flagged sections are always labeled" (
+  seed: u64,
+  count: BendCount,
+) {
+  var rng = random.new(seed)
+  var part = handbook.draw_part(edit rng, count)
+
+  // One long section crowds the others together.
+  part.set_section(rng.below(count + 1), OutsideLength(rng.between(1, 2_000)))
+  part.shortest_section = part.sections[rng.below(count + 1)]
+
+  plan = Plan.new(part)
+  flagged = List.filled_by(count + 1, i => i).filter(i => plan.is_flagged(:section(i)))
+  flags = flagged.map(i => "!{i + 1}")
+  shown = labels(part)
+  expect shown.count(word => word == "ref") == 1
+  for flag in flags.first_items(10) { expect shown.count(word => word == flag) == 1 }
+  for word in shown { expect word.starts_with("!") == flags.has(word) }
 }
 
 test "any part can be drawn at any size" (
