@@ -23,6 +23,7 @@
 - A part can be ready without a test bend. Its K-factor is then labeled "assumed", as it is again once it's typed over or the thickness changes.
 - A test bend is refused if it gives a K-factor outside 0 to 1.
 - Up folds toward the marked face, which is the top of section 1 in the sketch.
+- The sketch labels the reference edge and the first ten flagged sections even where it's crowded, as close by as there's room. Other numbers may be left out. All flagged metal is red.
 - A new row copies the selected one. The material, the tooling and the unit belong to the part, and are saved with it.
 - A file that isn't a valid part is left alone, and so is one that someone else changed after it was opened. Saving carries on if the file comes to hold just what's on my screen, or what I last opened or saved.
 - The screen says when a save fails, and if the last one does, the part is printed as JSON and the exit code is 1.

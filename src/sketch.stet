@@ -2,12 +2,17 @@
 // square.
 import vectors { vec2 }
 import extra/tui { Frame, Style }
+import ./part { Part }
 import ./plan { Plan }
 import ./profile { Piece, Place, Point }
 
 // The cells that are left around the drawing, for its labels.
 const margin_columns = 4
 const margin_rows = 1
+
+// This many flagged sections are labeled even if there's no room beside them. The margins alone
+// hold that many, and more would bury the drawing.
+const sure_flags = 10
 
 const blank_braille = 0x2800
 const dot_bits: [[u8; 2]; 4] = [[0x01, 0x08], [0x02, 0x10], [0x04, 0x20], [0x40, 0x80]]
@@ -34,21 +39,30 @@ pub fn draw(edit frame: Frame, plan: Plan, selected: Place) {
     frame.put(column, row, "{glyph}", cell.emphasis.style)
   }
 
-  _ = sketch.label(edit frame, "ref", vec2(0.0, 0.0), vec2(-1.0, 0.0), Style { dim: true })
-  for piece in pieces {
-    :section(index) = piece.place else continue
-    text = if plan.is_flagged(piece.place) { "!{index + 1}" } else { "{index + 1}" }
-    style = emphasis(plan, selected, piece.place).style
+  // A crowded drawing may lose a plain number, so the labels that matter go first.
+  (edge, dim) = (vec2(0.0, 0.0), Style { dim: true })
+  if not sketch.label(edit frame, "ref", edge, vec2(-1.0, 0.0), dim) {
+    sketch.label_nearest(edit frame, "ref", edge, dim)
+  }
 
-    // The outside of a bend is the likelier to have room, and it tells a hem's two layers apart.
-    nearest = plan.part.bends.get(index) else plan.part.bends.last()
-    left = profile.unit_vector(piece.heading).perpendicular()
-    outward = if nearest?.direction == :down { left } else { -left }
-    for side in [outward, -outward] {
-      face = piece.point_at(0.5) + side * (piece.thickness / 2.0)
-      if sketch.label(edit frame, text, face, side, style) { break }
+  flagged = pieces.filter(piece => piece.place is :section(_) and plan.is_flagged(piece.place))
+  for rank, piece in flagged {
+    (text, style) = ("!{section_of(piece) + 1}", Emphasis.flagged.style)
+    if not sketch.label_section(edit frame, text, piece, plan.part, style) and rank < sure_flags {
+      sketch.label_nearest(edit frame, text, piece.point_at(0.5), style)
     }
   }
+
+  for piece in pieces {
+    if piece.place is not :section(_) or plan.is_flagged(piece.place) { continue }
+    style = emphasis(plan, selected, piece.place).style
+    _ = sketch.label_section(edit frame, "{section_of(piece) + 1}", piece, plan.part, style)
+  }
+}
+
+fn section_of(piece: Piece) -> Size {
+  :section(index) = piece.place else panic("only a section is labeled")
+  index
 }
 
 fn emphasis(plan: Plan, selected: Place, place: Place) -> Emphasis {
@@ -101,6 +115,27 @@ fn Sketch.fill(edit self, piece: Piece, emphasis: Emphasis) {
   }
 }
 
+// Writes `text` beside the middle of a section. Returns false if neither side has room.
+fn Sketch.label_section(
+  edit self,
+  edit frame: Frame,
+  text: Str,
+  piece: Piece,
+  part: Part,
+  style: Style,
+) -> Bool {
+  // The outside of a bend is the likelier to have room, and it tells a hem's two layers apart.
+  nearest = part.bends.get(section_of(piece)) else part.bends.last()
+  left = profile.unit_vector(piece.heading).perpendicular()
+  outward = if nearest?.direction == :down { left } else { -left }
+  for side in [outward, -outward] {
+    face = piece.point_at(0.5) + side * (piece.thickness / 2.0)
+    if @label(edit frame, text, face, side, style) { return true }
+  }
+
+  false
+}
+
 // Writes `text` in the first free cells that are a little way from `point` in `direction`. Returns
 // false if there aren't any.
 fn Sketch.label(
@@ -115,15 +150,40 @@ fn Sketch.label(
     (x, y) = @dot_at(point + direction * (F64(dots_away) / @scale))
     row = y.floor_div(4)
     first = x.floor_div(2) - if direction.x < -0.5 { text.size - 1 } else { 0 }
-    end = first + text.size
-    if first < 0 or end > @columns or not 0 <= row < @rows { continue }
-
-    // A blank on each side keeps two numbers from reading as one.
-    if any column in first - 1..end + 1 { @cells.has((column, row)) } { continue }
-    frame.put(first, row, text, style)
-    for column in first..end { @cells[(column, row)] = Cell {} }
+    if not @has_room(text, first, row) { continue }
+    @write(edit frame, text, first, row, style)
     return true
   }
 
   false
+}
+
+// Writes `text` as close to `point` as there's room, in any direction.
+fn Sketch.label_nearest(edit self, edit frame: Frame, text: Str, point: Point, style: Style) {
+  var free = List<(Int, Int)>()
+  for row in 0..@rows {
+    for first in 0..@columns {
+      if @has_room(text, first, row) { free.push((first, row)) }
+    }
+  }
+
+  (x, y) = @dot_at(point)
+  (first, row) = free.min_by(((first, row)) => {
+    (2 * first + text.size - x).pow(2) + (4 * row + 2 - y).pow(2)
+  }) else return
+
+  @write(edit frame, text, first, row, style)
+}
+
+fn Sketch.has_room(self, text: Str, first: Int, row: Int) -> Bool {
+  end = first + text.size
+  if first < 0 or end > @columns or not 0 <= row < @rows { return false }
+
+  // A blank on each side keeps two numbers from reading as one.
+  not any column in first - 1..end + 1 { @cells.has((column, row)) }
+}
+
+fn Sketch.write(edit self, edit frame: Frame, text: Str, first: Int, row: Int, style: Style) {
+  frame.put(first, row, text, style)
+  for column in first..first + text.size { @cells[(column, row)] = Cell {} }
 }

@@ -43,6 +43,18 @@ test "the reference edge is labeled when it's hemmed" {
   expect labels(tray).has("ref")
 }
 
+test "flags that have no room beside their sections stay close to them" {
+  down = Bend { direction: :down }
+  rib = Part.new(300, [(Bend {}, 8), (down, 8), (down, 8), (Bend {}, 300)])
+  expect drawn(rib, (40, 6)).text().lines() == [
+    "",
+    "                    !3",
+    "                !2 ⢀⡀",
+    "ref ⠉⠉⠉⠉⠉⠉⠉⠉⠉⠉⠉⠉⠉⠉⠉⠉⠉⠉⠉⠉⠉⠉⠉⠉⠉⠉⠉⠉⠉⠉⠉⠉",
+    "           1       !4       5",
+  ]
+}
+
 type BendCount = Int where 0 <= it <= 30
 
 test "the reference edge and the first ten flagged sections are always labeled" (
