@@ -1,9 +1,11 @@
 # Notes
 
 ## Open questions about the spec
-- **Where does an outside length end on a bend of more than 90°?** Up to 90° it ends at the corner where the outside faces would meet. Past 90° that corner runs off to infinity, so the length ends at the far side of the curve, where calipers would touch it. A drawing that's dimensioned to the corner has to be converted first.
-- **What makes a section too short for the tooling?** Here it's one number for the shop, which is compared with each section's outside length. Die shapes, and whether the part hits the machine as it's folded, aren't modeled.
+- **Where does an outside length end on a bend of more than 90°?** Up to 90° it ends at the corner where the outside faces would meet. Past 90° that corner runs off to infinity, so the length ends at the far side of the curve, where calipers would touch it. A drawing that's dimensioned to the corner has to be converted first, and the screen doesn't say so. Typed as drawn, a 135° bend with a 1.5 mm radius in 1.5 mm sheet is cut 8.49 mm too long.
+- **What makes a section too short for the tooling?** Here it's one number for the shop, which is compared with each section's outside length. Die shapes, and whether the part hits the machine as it's folded, aren't modeled. So a leg that's all curve, with no straight for the brake to hold, can be ready. The alternative is to compare the straight.
 - **Does metal that only touches count as crossing?** Here it doesn't, so that a closed hem or a closed tube can be cut. Metal that overlaps by more than 0.001 mm does, with its thickness and curves counted.
+- **How far can a test bend be trusted?** Here any that gives a K-factor from 0 to 1 counts as calibrated, for every angle and radius in that sheet. But on a 10° test bend in 1.5 mm sheet, measuring 0.05 mm off moves K by 0.19. The alternative is to refuse slight bends, or to ask for a test at each radius.
+- **Should a member be told when someone else changes the file that they have open?** Here they find out only when they try to save. Until then they see, and can print, the part as they opened it. The alternative is to watch the file.
 
 ## Rules that must always hold
 1. The length I'm told to cut is the straight portions plus the bend allowances. Only what's shown to me is rounded.
@@ -25,6 +27,7 @@
 - Up folds toward the marked face, which is the top of section 1 in the sketch.
 - The sketch labels the reference edge and the first ten flagged sections even where it's crowded, as close by as there's room. Other numbers may be left out. All flagged metal is red.
 - A new row copies the selected one. The material, the tooling and the unit belong to the part, and are saved with it.
+- A file's lengths are in millimeters, whatever its unit. A setting or a bend's field that it leaves out takes the starting bracket's value.
 - A file that isn't a valid part is left alone, and so is one that someone else changed after it was opened. Saving carries on if the file comes to hold just what's on my screen, or what I last opened or saved.
-- The screen says when a save fails, and if the last one does, the part is printed as JSON and the exit code is 1.
+- Every screen has the verdict and the flat length, and says when a save fails. If the last save does, the part is printed as JSON in place of the marking list, and the exit code is 1.
 - Ctrl-C saves the part, but doesn't print the marking list.
