@@ -49,6 +49,8 @@ pub fn Material.k_factor_text(self) -> Text {
 
 pub fn Bend.radians(self) -> F64 { F64(@angle).to_radians() }
 
+pub fn Bend.is_past_square(self) -> Bool { @angle > 90 }
+
 // How much of the outside length on each side of a bend is curve and not straight. Up to a right
 // angle, that length ends where the outside faces would meet. Past it, it ends at the far side of
 // the curve.

@@ -26,6 +26,8 @@ pub fn Part.new(first: OutsideLength, folds: [(Bend, OutsideLength)]) -> Part {
 // What the table holds before anything is entered.
 pub fn Part.bracket() -> Part { Part.new(50, [(Bend {}, 30)]) }
 
+pub fn Part.has_bend_past_square(self) -> Bool { @bends.any(bend => bend.is_past_square()) }
+
 // Whether all but the sections and bends is the same.
 pub spec fn Part.has_settings_of(self, other: Part) -> Bool {
   @unit == other.unit

@@ -10,6 +10,10 @@ import ./sketch
 
 const hint = "Move with the arrows or Tab, and type a number to change the highlighted cell."
 
+// This has to fit one line of 80 columns.
+const where_lengths_end =
+  "Lengths beside bends over 90° end at the far side of the curve, not the corner."
+
 // The table highlights one cell itself, so its row is only made bold.
 pub const theme = ui.Theme {
   selection: Style { bold: true },
@@ -45,6 +49,10 @@ fn table_and_sketch(edit app: App) {
       ui.canvas((edit frame) => sketch.draw(edit frame, app.plan, app.selected_place()))
     })
   })
+
+  if app.plan.part.has_bend_past_square() {
+    ui.label(where_lengths_end, style: Style { color: :cyan })
+  }
 }
 
 // Each setting comes after the key that changes it.

@@ -148,6 +148,35 @@ test "only a part that's ready gets a green verdict" {
   expect color_after(each("8\r", "2\r", "aa{down}20\r{up}30\r{down}60\r"), "DO NOT CUT") == :red
 }
 
+fn says_where_lengths_end(screen: Str) -> Bool {
+  shows(screen, "Lengths beside bends over 90° end at the far side of the curve, not the corner.")
+}
+
+test "the table says where the lengths end beside a bend of 135°" {
+  as_drawn = screen_after("\t135\r")
+  expect says_where_lengths_end(as_drawn) and shows(as_drawn, "READY TO CUT Flat length 79.09 mm")
+
+  corrected = screen_after("45.76\t135{down}25.76\r")
+  expect says_where_lengths_end(corrected) and shows(corrected, "READY TO CUT Flat length 70.61 mm")
+}
+
+test "the table says where lengths end only while a bend is over 90°" {
+  expect says_where_lengths_end(screen_after("\t{each("90.001", "170.001", "180")}\r"))
+  expect not screen_after(each("", "\t90.001\ru", "\t135\rx")).contains("curve")
+}
+
+test "saying where lengths end hides no reason or refusal" {
+  no_room = "\t135{down}2\r"
+  screen = screen_after(no_room)
+  expect says_where_lengths_end(screen) and shows(screen, "DO NOT CUT")
+  expect shows(screen, "Section 2 has no room for its bends. It needs 3.00 mm. (+1 more)")
+
+  refused = screen_after("{no_room}0\r")
+  expect says_where_lengths_end(refused) and shows(refused, "DO NOT CUT")
+  expect shows(refused, "That length has to be more than 0.")
+  expect shows(refused, "Outside length of section 2 (mm): 0")
+}
+
 // The bracket's own bend, made in a strip that was 77.2 long.
 const calibrating = "c77.2\r50\r30\r"
 
@@ -261,7 +290,7 @@ fn is_too_short(part: Part, section: Size) -> Bool {
     or (part.bends.size > 0 and part.sections[section] < part.shortest_section)
 }
 
-// Checks the verdict, the reason under it and each row in view, without asking a Plan.
+// Checks the verdict, the reason, the advice and each row in view, without asking a Plan.
 fn check_table_screen(screen: Str, app: App) {
   part = app.plan.part
   can_fold = every i in 0..part.sections.size { has_room(part, i) }
@@ -281,6 +310,8 @@ fn check_table_screen(screen: Str, app: App) {
     expect screen.contains("The profile crosses itself") == (collision is not none)
     if collision is none and first_short is some(i) { expect screen.contains("\nSection {i + 1} ") }
   }
+
+  expect says_where_lengths_end(screen) == part.bends.any(turn => turn.angle > 90)
 
   rows = table_rows(screen)
   top = (rows[0][0].trim_prefix("!").to_int() else panic("a row starts with its number")) - 1
