@@ -51,6 +51,9 @@ pub fn Bend.radians(self) -> F64 { F64(@angle).to_radians() }
 
 pub fn Bend.is_past_square(self) -> Bool { @angle > 90 }
 
+// A hem, or a bend that's nearly one.
+pub fn Bend.is_hem_like(self) -> Bool { @angle > 170 }
+
 // How much of the outside length on each side of a bend is curve and not straight. Up to a right
 // angle, that length ends where the outside faces would meet. Past it, it ends at the far side of
 // the curve.
@@ -60,6 +63,14 @@ pub fn setback(bend: Bend, thickness: Thickness) -> Length {
   outside_radius = length.exact(bend.radius) + length.exact(thickness)
   if bend.angle >= 90 { return outside_radius }
   length.from_mm(length.to_mm(outside_radius) * (bend.radians() / 2.0).tan())
+}
+
+// How far it is from the end of an outside length to the corner where the outside faces would meet.
+// Returns none if the length ends at that corner, or the corner is too far off to be drawn.
+pub fn gap_to_corner(bend: Bend, thickness: Thickness) -> Length? {
+  if not bend.is_past_square() or bend.is_hem_like() { return none }
+  outside_radius = F64(bend.radius) + F64(thickness)
+  length.from_mm(outside_radius * ((bend.radians() / 2.0).tan() - 1.0))
 }
 
 // The largest hem takes 628 meters.
@@ -103,4 +114,10 @@ test "the largest bend is in range" {
   material = Material { thickness: 100_000, k_factor: 1 }
   expect length.Unit.millimeters.show(allowance(Bend { angle: 180, radius: 100_000 }, material))
     == "628318.53"
+}
+
+test "the gap to the corner is in range for the smallest bend and the largest" {
+  expect gap_to_corner(Bend { angle: 90.001, radius: 0 }, 0.01) == 174_534
+  expect gap_to_corner(Bend { angle: 170, radius: 100_000 }, 100_000) is some(gap)
+    and length.Unit.millimeters.show(gap) == "2086010.46"
 }

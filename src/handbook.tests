@@ -10,6 +10,12 @@ pub fn setback(bend: Bend, thickness: Thickness) -> F64 {
   (F64(bend.radius) + F64(thickness)) * (min(F64(bend.angle), 90.0) * pi / 360.0).tan()
 }
 
+// The setback as it would be to the corner, less the one that's used.
+pub fn gap_to_corner(bend: Bend, thickness: Thickness) -> F64 {
+  (F64(bend.radius) + F64(thickness)) * (F64(bend.angle) * pi / 360.0).tan()
+    - setback(bend, thickness)
+}
+
 pub fn straight(part: Part, section: Int) -> F64 {
   ends = [section - 1, section].filter_map(i => part.bends.get(i))
   F64(part.sections[section]) - ends.sum(bend => setback(bend, part.material.thickness))

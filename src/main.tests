@@ -101,3 +101,16 @@ test "--list needs no terminal, and its exit code says whether the part is ready
   Env.arguments = ["--list"]
   expect main() == 2
 }
+
+test "--list gives a figure for each bend of over 90° and at most 170°" {
+  run_as_written()
+  Env.arguments = ["--list", "part.json"]
+  contents = `{"material":{"thickness":1},"sections":[100,100,100,60,20],"bends":[`
+    + `{"angle":90,"radius":2},{"angle":120,"direction":"down","radius":2},`
+    + `{"angle":170,"radius":2},{"angle":180,"direction":"down","radius":2}]}`
+  Fs.files["part.json"] = copy contents.bytes
+  expect main() == 0 and Stdout.out.contains("Flat length: 379.85 mm")
+  expect Stdout.out.contains(
+    "enter them.\nBend 2: take 2.20 mm off each side.\nBend 3: take 31.29 mm off each side.\n\n"
+  )
+}

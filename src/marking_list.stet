@@ -7,6 +7,14 @@ import ./plan { Plan }
 
 const mark_headings: List<Text> = ["Bend", "Centerline", "Way", "Angle", "Inside radius"]
 
+// On a screen of 80 columns, the list's panel has room for 75.
+const where_lengths_end = """
+
+  Lengths beside bends over 90° end at the far side of the curve,
+  not at the corner where the outside faces would meet.
+
+  """
+
 pub fn text(plan: Plan) -> Text {
   spec unit = plan.part.unit
   spec opening =
@@ -42,11 +50,26 @@ pub fn text(plan: Plan) -> Text {
   list.add("K-factor: {part.material.k_factor_text()}\n")
   if part.bends.is_empty() { return list + "\nThere are no bends to mark.\n" }
 
+  list.add(corner_advice(part))
   list.add("\nMeasure every centerline from the reference edge, where section 1 starts.\n")
   list.add("Mark them all on one face. Up folds toward that face.\n\n")
   list.add(tabulate(mark_headings, marks(part, blank)))
   list.add("\nThe flat length is the straights plus the allowances, before rounding.\n\n")
   list + tabulate(["Section", "Outside", "Straight", "Bend allowance"], portions(part, blank))
+}
+
+// For a member whose drawing gives its lengths to the corners.
+fn corner_advice(part: Part) -> Text {
+  if not part.has_bend_past_square() { return "" }
+
+  var figures = ""
+  for i, turn in part.bends {
+    gap = bend.gap_to_corner(turn, part.material.thickness) else continue
+    figures.add("Bend {i + 1}: take {part.unit.show(gap)} {part.unit.symbol} off each side.\n")
+  }
+
+  if figures.is_empty() { return where_lengths_end }
+  "{where_lengths_end}If the drawing goes to the corner, shorten its lengths as you enter them.\n{figures}"
 }
 
 fn marks(part: Part, blank: Flat) -> List<List<Text>> {

@@ -48,12 +48,72 @@ test "a part with no bends is only cut" {
   expect list.contains("Flat length: 120.00 mm") and list.ends_with("There are no bends to mark.\n")
 }
 
+test "a bend of 135° has a figure to take off, in the part's unit" {
+  var bracket = Part.new(50, [(Bend { angle: 135 }, 30)])
+  expect text(Plan.new(bracket)).starts_with("""
+    READY TO CUT
+
+    Flat length: 79.09 mm
+    Thickness: 1.5 mm
+    K-factor: 0.440 (assumed)
+
+    Lengths beside bends over 90° end at the far side of the curve,
+    not at the corner where the outside faces would meet.
+    If the drawing goes to the corner, shorten its lengths as you enter them.
+    Bend 1: take 4.24 mm off each side.
+
+    Measure every centerline
+    """)
+
+  bracket.unit = :inches
+  expect figures_in(text(Plan.new(bracket))) == ["Bend 1: take 0.167 in off each side."]
+}
+
+fn figures_in(list: Str) -> List<Str> { list.lines().filter(line => line.contains(": take ")) }
+
+test "the figure is the same once it's been taken off" {
+  list = text(Plan.new(Part.new(45.76, [(Bend { angle: 135 }, 25.76)])))
+  expect list.contains("Flat length: 70.61 mm")
+  expect figures_in(list) == ["Bend 1: take 4.24 mm off each side."]
+}
+
+fn bracket_list(angle: bend.Angle) -> Text { text(Plan.new(Part.new(50, [(Bend { angle }, 30)]))) }
+
+test "the advice begins just past 90°, and the figures end at 170°" {
+  expect not bracket_list(90).contains(each("curve", "corner", "take"))
+  expect bracket_list(each(90.001, 170.001, 180)).contains("far side of the curve")
+  expect figures_in(bracket_list(90.001)) == ["Bend 1: take 0.00 mm off each side."]
+  expect not bracket_list(each(170.001, 180)).contains(each("drawing", "take"))
+}
+
+test "a part that can't be folded gets no advice" {
+  expect text(Plan.new(Part.new(50, [(Bend { angle: 135 }, 2)]))) == """
+    DO NOT CUT
+    - Section 2 has no room for its bends. It needs 3.00 mm.
+    - Section 2 is too short for the tooling, which needs 10.00 mm.
+
+    """
+}
+
 // Returns the words of each line under these headings, down to the next blank line.
 fn rows_under(list: Str, headings: Str) -> List<List<Str>> {
   lines = list.lines().map(line => line.words().list())
   top = lines.find_where(words => words.join(" ") == headings) else return []
   below = lines[top + 1..]
   copy below[..below.find_where(words => words.is_empty()) else below.size]
+}
+
+fn check_figures(list: Str, part: Part) {
+  var unread = figures_in(list).reversed()
+  for i, turn in part.bends {
+    if not (90 < turn.angle <= 170) { continue }
+    line = unread.pop() else panic("bend {i + 1} has no figure")
+    shown =
+      line.trim_prefix("Bend {i + 1}: take ").trim_suffix(" {part.unit.symbol} off each side.")
+    expect is_rounding_of(shown, handbook.gap_to_corner(turn, part.material.thickness), part.unit)
+  }
+
+  expect unread.is_empty()
 }
 
 type BendCount = Int where 0 <= it <= 30
@@ -72,9 +132,13 @@ test "every line that's printed agrees with the handbook" (
     list.lines().filter_map(line => line.strip_prefix("Flat length: ")) else panic("it has one")
   expect is_rounding_of(total.trim_suffix(" {unit.symbol}"), handbook.flat_length(part), unit)
 
-  // Only a bend's line has a degree sign, so no bend has a second line elsewhere.
+  advice_count = list.count("Lengths beside bends over 90° end at the far side of the curve,")
+  expect advice_count == if part.bends.any(turn => turn.angle > 90) { 1 } else { 0 }
+  check_figures(list, part)
+
+  // Only that advice and a bend's mark have a degree sign, so no bend has a second mark elsewhere.
   mark_rows = rows_under(list, "Bend Centerline Way Angle Inside radius")
-  expect mark_rows.size == count and list.count("°") == count
+  expect mark_rows.size == count and list.count("°") == count + advice_count
   for i, row in mark_rows {
     next = part.bends[i]
     expect row[0] == "{i + 1}" and is_rounding_of(row[1], handbook.centerline(part, i), unit)

@@ -248,6 +248,17 @@ test "m shows the marking list for the part as it is now" {
   expect shows(screen_after("mm"), "Side view")
 }
 
+test "the marking list's advice is in view as it opens, with nothing cut off" {
+  expect panel_lines(screen_after("\t135\rm"))[6..10] == [
+    "Lengths beside bends over 90° end at the far side of the curve,",
+    "not at the corner where the outside faces would meet.",
+    "If the drawing goes to the corner, shorten its lengths as you enter them.",
+    "Bend 1: take 4.24 mm off each side.",
+  ]
+  expect shows(screen_after("\t135\rim"), "Bend 1: take 0.167 in off each side.")
+  expect not screen_after(each("m", "\t90.001\rum", "\t135{down}2\rm")).contains("curve")
+}
+
 test "a marking list that was scrolled opens at its verdict again" {
   scrolled = "{"a".repeat(30)}m\x1b[6~"
   expect not panel_lines(screen_after(scrolled)).has("DO NOT CUT")

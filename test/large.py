@@ -8,6 +8,7 @@ import subprocess
 
 THICKNESS = 2
 K_FACTOR = 0.4
+ADVICE = "Lengths beside bends over 90° end at the far side of the curve,"
 
 
 def marking_list(sections, bends):
@@ -18,14 +19,25 @@ def marking_list(sections, bends):
     return subprocess.run(command, capture_output=True, text=True, timeout=120)
 
 
+def check_advice(lines, bends):
+    assert (ADVICE in lines) == any(bend["angle"] > 90 for bend in bends)
+    figures = [line.split() for line in lines if ": take " in line]
+    numbered = [(n, bend) for n, bend in enumerate(bends, 1) if 90 < bend["angle"] <= 170]
+    assert len(figures) == len(numbered)
+    for words, (number, bend) in zip(figures, numbered):
+        gap = (bend["radius"] + THICKNESS) * (math.tan(math.radians(bend["angle"]) / 2) - 1)
+        assert words[1] == f"{number}:" and abs(float(words[3]) - gap) < 0.00501
+
+
 def check(sections, bends, is_ready):
     """Goes by bend deductions, where the program adds up straights and allowances."""
     run = marking_list(sections, bends)
     assert run.returncode == (0 if is_ready else 3), run.stderr + run.stdout[:200]
     lines = run.stdout.splitlines()
     assert lines[0] == ("READY TO CUT" if is_ready else "DO NOT CUT")
+    check_advice(lines, bends)
 
-    marks = [float(line.split()[1]) for line in lines if "°" in line]
+    marks = [float(line.split()[1]) for line in lines if "°" in line and line != ADVICE]
     assert len(marks) == len(bends)
     reached = 0
     for outside, bend, mark in zip(sections, bends, marks):
