@@ -13,6 +13,7 @@ pub data TestBend {
 }
 
 pub table Implausible | message: Str {
+  too_slight          | "A test bend has to be at least 45°. Bend the strip further."
   leg_too_short       | "A leg is shorter than the bend's own curve. Check the legs and the radius."
   below_zero          | "That gives a K-factor below 0. Is the strip too short, or a leg too long?"
   above_one           | "That gives a K-factor above 1. Is the strip too long, or a leg too short?"
@@ -39,15 +40,21 @@ pub fn calibrate(strip: TestBend, thickness: Thickness) -> Material {
     unfolded is some(blank) and (blank.length - cut).abs() < 1_000_000
   }
 
-  // It's refused only if the strip can't be folded, or no K-factor would give it that length.
+  // It's refused only if the bend is too slight, or else if the strip can't be folded, or no
+  // K-factor would give it that length.
+  claim (fails :too_slight) == (strip.bend.angle < 45)
   claim if flat.unfold(strip.part(Material { thickness, k_factor: 0 })) returns shortest {
-    (fails :leg_too_short) == (shortest is none)
-      and (fails :below_zero) == (shortest is some(blank) and cut < blank.length)
+    (fails :leg_too_short) == (strip.bend.angle >= 45 and shortest is none)
+      and (fails :below_zero)
+        == (strip.bend.angle >= 45 and shortest is some(blank) and cut < blank.length)
   }
 
   claim if flat.unfold(strip.part(Material { thickness, k_factor: 1 })) returns longest {
-    (fails :above_one) == (longest is some(blank) and cut > blank.length)
+    (fails :above_one) == (strip.bend.angle >= 45 and longest is some(blank) and cut > blank.length)
   }
+
+  // The slighter the bend, the further a slip in measuring moves K.
+  if strip.bend.angle < 45 { fail Implausible.too_slight }
 
   bent = strip.part(Material { thickness })
   (first, second) = (flat.straight(bent, 0), flat.straight(bent, 1))

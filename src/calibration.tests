@@ -26,6 +26,31 @@ test "measurements that no bend could give are refused" {
   expect calibrate(strip_of(6, 3.9), 2) fails :leg_too_short
 }
 
+fn bracket_strip(blank: OutsideLength, angle: Angle) -> TestBend {
+  TestBend { blank, first_leg: 50, second_leg: 30, bend: Bend { angle } }
+}
+
+test "a test bend has to be at least 45°" {
+  expect calibrate(bracket_strip(79.2, 44.999), 1.5) fails :too_slight
+  expect calibrate(bracket_strip(79.2, 45), 1.5).k_factor_text() == "0.431 (calibrated)"
+}
+
+test "a slight bend is refused for its angle, whatever else is wrong" {
+  strip = TestBend { ..bracket_strip(each(70, 79.9, 90), 10), second_leg: each(30, 0.1) }
+  expect calibrate(strip, 1.5) fails :too_slight
+}
+
+test "measuring 0.05 mm off never costs over 0.1 mm at a square bend" {
+  turn = Bend { angle: Angle(Degrees(each(1..=180))) }
+  cut = handbook.flat_length(Part.new(50, [(turn, 30)]))
+  measured = OutsideLength(handbook.millimeters(cut + each(-0.05, 0.05)))
+  found = calibrate(bracket_strip(measured, turn.angle), 1.5) catch :too_slight { return }
+
+  // Rounding the strip adds up to a millionth of a millimeter to the slip.
+  cost = handbook.allowance(Bend {}, found) - handbook.allowance(Bend {}, Material {})
+  expect cost.abs() <= 0.100002
+}
+
 type Tenths = Int where 1 <= it <= 500
 type WholeDegrees = Int where 1 <= it <= 180
 type Percent = Int where 1 <= it <= 99
@@ -52,6 +77,11 @@ test "the table gives a test bend back the length that was cut for it" (
   real = Material { thickness: sheet, k_factor: KFactor(Ratio(0.01) * percent) }
   strip.blank = OutsideLength(Millimeters.units(Int(flat_length(strip, real) / 1_000_000)))
 
+  if degrees < 45 {
+    expect calibrate(strip, sheet) fails :too_slight
+    return
+  }
+
   found = calibrate(strip, sheet)
   expect length.to_mm(flat_length(strip, found) - length.exact(strip.blank)).abs() < 1e-9
   expect F64(found.k_factor - real.k_factor).abs() < 0.001
@@ -68,7 +98,7 @@ test "a sharp bend that takes no metal has a K-factor of exactly 0" {
   expect calibrate(sharp.cut_to(95_999_999), 2) fails :below_zero
 }
 
-test "any bend is accepted from a K-factor of 0 up to 1, and no further" (seed: u64) {
+test "any bend from 45° is accepted for a K-factor of 0 up to 1, and no further" (seed: u64) {
   var rng = random.new(seed)
   var part = handbook.draw_part(edit rng, 1)
   var turn = part.bends[0]
@@ -83,11 +113,16 @@ test "any bend is accepted from a K-factor of 0 up to 1, and no further" (seed: 
 
   shortest = Int(flat_length(strip, Material { thickness: sheet, k_factor: 0 })).ceil_div(1_000_000)
   longest = Int(flat_length(strip, Material { thickness: sheet, k_factor: 1 })) / 1_000_000
+  if turn.angle < 45 {
+    expect calibrate(
+      strip.cut_to(each(shortest - 1, shortest, longest + 1)),
+      sheet,
+    ) fails :too_slight
+    return
+  }
+
   expect calibrate(strip.cut_to(shortest - 1), sheet) fails :below_zero
   expect calibrate(strip.cut_to(longest + 1), sheet) fails :above_one
-
-  // In the slightest bends, no length that can be typed lies between the two.
-  if shortest > longest { return }
   for cut in [shortest, rng.between(shortest, longest), longest] {
     part.material = calibrate(strip.cut_to(cut), sheet)
     expect (handbook.flat_length(part) - F64(cut) / 1e6).abs() < 1e-8

@@ -53,6 +53,16 @@ test "a part and its calibration are there the next time" {
   expect main() == 0 and Stdout.out.contains("Flat length: 177.20 mm")
 }
 
+test "a saved calibration is kept, even in a part whose bend is too slight to test" {
+  run_as_written()
+  contents = `{"material":{"k_factor":0.042,"is_calibrated":true},`
+    + `"sections":[50,30],"bends":[{"angle":10}]}`
+  Fs.files["part.json"] = copy contents.bytes
+  Stdin.after(1s, "q")
+  expect main() == 0 and Stdout.out.contains("K-factor: 0.042 (calibrated)")
+  expect Fs.files["part.json"] == contents
+}
+
 test "a part that can't be saved is printed at the end" {
   run_as_written()
   Fs.free_bytes = 0

@@ -200,7 +200,7 @@ test "a test bend's radius is in the part's unit too" {
   expect in_inches == part_after("c97.79\r50.8\r50.8\r90\r3.175\r").material
 }
 
-test "any test bend that's typed in is given the length that was cut" (seed: u64) {
+test "any test bend of at least 45° is given the length that was cut" (seed: u64) {
   var rng = random.new(seed)
   var strip = handbook.draw_part(edit rng, 1)
   strip.material = strip.material.with_k_factor(0.5)
@@ -214,10 +214,11 @@ test "any test bend that's typed in is given the length that was cut" (seed: u64
   shape = if is_typed { "{turn.angle}\r{turn.radius}" } else { "\r" }
   var after = run_keys("c{cut}\r{legs[0]}\r{legs[1]}\r{shape}\r", before).0.plan.part
 
-  // Rounding the strip up can take the very slightest bends past a K-factor of 1.
-  strip.material = strip.material.with_k_factor(1)
-  expect after.material.is_calibrated == (F64(cut) <= handbook.flat_length(strip))
-  if not after.material.is_calibrated { return }
+  expect after.material.is_calibrated == (turn.angle >= 45)
+  if turn.angle < 45 {
+    expect after == before
+    return
+  }
 
   strip.material = after.material
   expect (handbook.flat_length(strip) - F64(cut)).abs() < 1e-8
@@ -233,6 +234,22 @@ test "a test bend that's canceled or refused changes nothing" {
   expect part_after(keys) == Part.bracket() and shows(screen_after(keys), "K-factor above 1")
   expect shows(screen_after("c77\rabc\r30"), "First leg, outside: Type a length")
   expect shows(screen_after("c\r\r\r\r\r"), "Fill in the three lengths")
+}
+
+test "a test bend of under 45° changes neither the K-factor nor its label" {
+  (earlier, label) = each(("", "0.440 (assumed)"), ("c77.2\r50\r30\r\r\r", "0.358 (calibrated)"))
+  (blank, angle) = each(("79.9", "10"), ("70", "10"), ("79.2", "44.999"))
+  keys = "{earlier}c{blank}\r50\r30\r{angle}\r\r"
+  expect part_after(keys) == part_after(earlier)
+
+  screen = screen_after(keys)
+  expect shows(screen, "A test bend has to be at least 45°.") and not shows(screen, "below 0")
+  expect shows(screen, "k K-factor {label}")
+}
+
+test "a test bend of exactly 45° is accepted, and the part's own bends may be slighter" {
+  screen = screen_after("\t10\rc79.2\r50\r30\r45\r\r")
+  expect shows(screen, "k K-factor 0.431 (calibrated)") and shows(screen, "READY TO CUT")
 }
 
 test "another thickness or a typed K-factor is no longer calibrated" {
