@@ -21,12 +21,14 @@ pub type Form { answers: [Text; 5], suggested: Bend, thickness: Thickness, unit:
 
 pub type Outcome = open | canceled | calibrated(Material)
 
-// It suggests the part's first bend, since a test is best made with the same tooling.
+// It suggests a square bend with the part's own radius, since a test is best made with the same
+// tooling. A hem is pressed flat, so its radius isn't the tooling's.
 pub fn Form.new(part: Part) -> Form {
-  suggested = part.bends.first() else Bend { radius: part.material.thickness }
+  radius =
+    part.bends.first_where(turn => not turn.is_hem_like())?.radius else part.material.thickness
   Form {
     answers: ["", "", "", "", ""],
-    suggested,
+    suggested: Bend { angle: 90, radius },
     thickness: part.material.thickness,
     unit: part.unit,
   }

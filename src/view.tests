@@ -194,6 +194,37 @@ test "a test bend can have its own angle and radius" {
   expect shows(screen_after("c78.7\r50\r30\r60\r2"), "K-factor 0.412 (calibrated)")
 }
 
+const hem = Bend { angle: 180, radius: 0 }
+
+fn suggests(part: Part, radius: Str) -> Bool {
+  screen = run_keys("c", part).1.text()
+  shows(screen, "Angle, in degrees from flat 90° │") and shows(screen, "Inside radius {radius} │")
+}
+
+test "the dialog suggests a square bend, and passes over a hem for its radius" {
+  hemmed = Part.new(12, [(hem, 50), (Bend { radius: 2 }, 30)])
+  expect suggests(hemmed, "2")
+
+  screen = run_keys("{calibrating}\r\r", hemmed).1.text()
+  expect shows(screen, "k K-factor 0.449 (calibrated)") and shows(screen, "Flat length 88.32 mm")
+}
+
+test "the dialog suggests the thickness if there's only a hem, or no bend" {
+  hemmed = Part.new(12, [(hem, 50)])
+  expect suggests(hemmed, "1.5") and suggests(part_after("xt3\r"), "3")
+  expect shows(run_keys("{calibrating}\r\r", hemmed).1.text(), "k K-factor 0.358 (calibrated)")
+}
+
+test "the suggested radius is from the first bend of at most 170°" {
+  (angle, radius) = each(("10", "4"), ("170", "4"), ("170.001", "1.5"))
+  expect suggests(part_after("t3\ra{up}\t{angle}\t4\r"), radius)
+}
+
+test "a hem can still be typed as the test bend" {
+  screen = run_keys("c61\r12\r50\r180\r0\r", Part.new(12, [(hem, 50)])).1.text()
+  expect shows(screen, "k K-factor 0.424 (calibrated)") and shows(screen, "Flat length 61.00 mm")
+}
+
 test "a test bend's radius is in the part's unit too" {
   in_inches = part_after("ic3.85\r2\r2\r90\r1/8\r").material
   expect in_inches.is_calibrated
@@ -207,12 +238,14 @@ test "any test bend of at least 45° is given the length that was cut" (seed: u6
   cut = handbook.millimeters(handbook.flat_length(strip))
   (turn, legs) = (strip.bends[0], strip.sections)
 
-  // Its angle and radius are typed over the bracket's, or taken from the part's own first bend.
+  // Its angle and radius are typed over the bracket's, or left out where its own part suggests
+  // them.
   is_typed = each(true, false)
   var before = if is_typed { Part.bracket() } else { copy strip }
   before.material = strip.material.with_k_factor(0.1)
-  shape = if is_typed { "{turn.angle}\r{turn.radius}" } else { "\r" }
-  var after = run_keys("c{cut}\r{legs[0]}\r{legs[1]}\r{shape}\r", before).0.plan.part
+  angle = if is_typed or turn.angle != 90 { "{turn.angle}" } else { "" }
+  radius = if is_typed or turn.angle > 170 { "{turn.radius}" } else { "" }
+  var after = run_keys("c{cut}\r{legs[0]}\r{legs[1]}\r{angle}\r{radius}\r", before).0.plan.part
 
   expect after.material.is_calibrated == (turn.angle >= 45)
   if turn.angle < 45 {
