@@ -1,7 +1,7 @@
 // The dialog in which a member enters a test bend.
 import extra/term_ui as ui
 import extra/tui { Style }
-import ./bend { Bend, Material, Thickness }
+import ./bend { Angle, Bend, Material, Thickness }
 import ./calibration { TestBend }
 import ./length { Unit }
 import ./part { Part }
@@ -51,6 +51,8 @@ fn Form.answer<T: Owned>(self, question: Question, parse: fn(Str) -> T fails Ref
   }
 }
 
+fn Form.angle(self) -> Angle { @answer(:angle, typed.angle) else @suggested.angle }
+
 // Returns none until the three lengths are filled in.
 fn Form.material(self) -> Material? {
   strip = TestBend {
@@ -58,7 +60,7 @@ fn Form.material(self) -> Material? {
     first_leg: try @answer(:first_leg, text => typed.outside_length(text, @unit)),
     second_leg: try @answer(:second_leg, text => typed.outside_length(text, @unit)),
     bend: Bend {
-      angle: @answer(:angle, typed.angle) else @suggested.angle,
+      angle: @angle(),
       radius: @answer(:radius, text => typed.dimension(text, @unit)) else @suggested.radius,
     },
   }
@@ -100,9 +102,21 @@ fn questions(edit form: Form) -> Bool {
         }
       })
     }
+
+    where_legs_end(form)
   })
 
   is_submitted
+}
+
+// This doesn't wait for the lengths, since it says how to measure them.
+fn where_legs_end(form: Form) {
+  angle = form.angle() catch _ { return }  // `preview` reports an angle that can't be read.
+  if not Bend { angle }.is_past_square() { return }
+  ui.text(
+    "The legs end at the far side of the curve,\nnot at the corner where the outside faces would meet.",
+    style: Style { color: :cyan },
+  )
 }
 
 // Shows the K-factor that the answers give, or why they don't give one.

@@ -285,6 +285,39 @@ test "a test bend of exactly 45° is accepted, and the part's own bends may be s
   expect shows(screen, "k K-factor 0.431 (calibrated)") and shows(screen, "READY TO CUT")
 }
 
+fn says_where_legs_end(screen: Str) -> Bool {
+  shows(screen, "The legs end at the far side of the curve,")
+    and shows(screen, "not at the corner where the outside faces would meet.")
+}
+
+test "the dialog says where the legs end only while its own angle is over 90°" {
+  screen = screen_after("c79\r50\r30\r135")
+  expect says_where_legs_end(screen) and shows(screen, "K-factor 0.415 (calibrated)")
+  expect shows(screen_after("\t135\rc79\r50\r30\r135\r\r"), "Flat length 79.00 mm")
+
+  // The lengths may still be blank, or wrong.
+  expect says_where_legs_end(screen_after("c{each("", "abc")}\r\r\r{each("90.001", "180")}"))
+}
+
+test "the dialog says nothing of the legs for a square or invalid angle, whatever the part's is" {
+  expect not screen_after("\t135\rc\r\r\r{each("", "90", "135\x7f", "200")}").contains("legs end")
+}
+
+test "the dialog at its tallest hides nothing under the table" {
+  var app = App.new(Part.new(50, [(Bend { angle: 135 }, 8)]))
+  var session = ui.Session.new((80, 24), theme)
+  app.save_error = "the disk is full"
+  session.send_keys("c1/3\r50\r30\r135")
+  screen = render(edit session, edit app).text()
+
+  expect says_where_legs_end(screen)
+    and shows(screen, "5 places.")
+    and shows(screen, "Esc cancels.")
+  expect says_where_lengths_end(screen) and shows(screen, "DO NOT CUT Flat length 57.09 mm")
+  expect shows(screen, "Section 2 is too short for the tooling, which needs 10.00 mm.")
+  expect shows(screen, "Not saved: the disk is full")
+}
+
 test "another thickness or a typed K-factor is no longer calibrated" {
   expect shows(screen_after("{calibrating}\r\rt2\r"), "K-factor 0.358 (assumed)")
   expect shows(screen_after("{calibrating}\r\rk.4\r"), "K-factor 0.400 (assumed)")
