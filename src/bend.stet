@@ -68,6 +68,8 @@ pub fn setback(bend: Bend, thickness: Thickness) -> Length {
 // How far it is from the end of an outside length to the corner where the outside faces would meet.
 // Returns none if the length ends at that corner, or the corner is too far off to be drawn.
 pub fn gap_to_corner(bend: Bend, thickness: Thickness) -> Length? {
+  claim (result is not none) == (90 < bend.angle <= 170)
+
   if not bend.is_past_square() or bend.is_hem_like() { return none }
   outside_radius = F64(bend.radius) + F64(thickness)
   length.from_mm(outside_radius * ((bend.radians() / 2.0).tan() - 1.0))

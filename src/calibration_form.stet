@@ -24,6 +24,12 @@ pub type Outcome = open | canceled | calibrated(Material)
 // It suggests a square bend with the part's own radius, since a test is best made with the same
 // tooling. A hem is pressed flat, so its radius isn't the tooling's.
 pub fn Form.new(part: Part) -> Form {
+  claim result.suggested.angle == 90
+  claim match part.bends.find_where(turn => turn.angle <= 170) {
+    some(i) => result.suggested.radius == part.bends[i].radius
+    none => result.suggested.radius == part.material.thickness
+  }
+
   radius =
     part.bends.first_where(turn => not turn.is_hem_like())?.radius else part.material.thickness
   Form {
@@ -55,6 +61,9 @@ fn Form.angle(self) -> Angle { @answer(:angle, typed.angle) else @suggested.angl
 
 // Returns none until the three lengths are filled in.
 fn Form.material(self) -> Material? {
+  // Whatever else is typed, an angle of under 45° gives nothing to apply.
+  claim if @angle() returns angle and angle < 45 { fails or result is none }
+
   strip = TestBend {
     blank: try @answer(:blank, text => typed.outside_length(text, @unit)),
     first_leg: try @answer(:first_leg, text => typed.outside_length(text, @unit)),

@@ -37,6 +37,11 @@ pub fn text(plan: Plan) -> Text {
 
   claim marks.calls.size <= 1
 
+  // Nobody is given a length to cut for a bend of over 90° without being told where lengths end.
+  claim if plan.blank is not none and plan.part.bends.any(turn => turn.angle > 90) {
+    result.contains(where_lengths_end)
+  }
+
   part = plan.part
   var list = "{plan.verdict()}\n"
   for reason in plan.reasons() { list.add("- {reason}\n") }
@@ -60,6 +65,12 @@ pub fn text(plan: Plan) -> Text {
 
 // For a member whose drawing gives its lengths to the corners.
 fn corner_advice(part: Part) -> Text {
+  claim if part.bends.any(turn => turn.angle > 90) {
+    result.starts_with(where_lengths_end)
+  } else {
+    result.is_empty()
+  }
+
   if not part.has_bend_past_square() { return "" }
 
   var figures = ""
