@@ -27,8 +27,11 @@ test "a Z is drawn to scale, with its reference edge and its short section label
 // The side view's size on a screen of 80 by 24.
 const usual_size = (40, 18)
 
-fn labels(part: Part) -> List<Text> {
-  drawn(part, usual_size).text().words().map(word => Text(word))
+// Its size above the line that says where lengths end.
+const size_with_advice = (40, 17)
+
+fn labels(part: Part, size: (Int, Int) = usual_size) -> List<Text> {
+  drawn(part, size).text().words().map(word => Text(word))
 }
 
 test "a short step between two long sections is flagged" {
@@ -71,7 +74,7 @@ test "the reference edge and the first ten flagged sections are always labeled" 
   plan = Plan.new(part)
   flagged = List.filled_by(count + 1, i => i).filter(i => plan.is_flagged(:section(i)))
   flags = flagged.map(i => "!{i + 1}")
-  shown = labels(part)
+  shown = labels(part, each(usual_size, size_with_advice))
   expect shown.count(word => word == "ref") == 1
   for flag in flags.first_items(10) { expect shown.count(word => word == flag) == 1 }
   for word in shown { expect word.starts_with("!") == flags.has(word) }
