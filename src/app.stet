@@ -1,5 +1,6 @@
 // The state of the interface, and what a member can do to it. It knows nothing about the screen.
 import ./bend { Bend, Material }
+import ./brake { Brake }
 import ./calibration_form { Form }
 import ./length { Unit }
 import ./part { Part }
@@ -13,7 +14,13 @@ pub type Column = outside | angle | radius
 // `next` and `previous` go through the cells in reading order.
 pub type Step = up | down | next | previous
 
-pub type Field = cell(Column) | thickness | k_factor | shortest_section
+pub type Field =
+  | cell(Column)
+  | thickness
+  | k_factor
+  | shortest_section
+  | die_opening
+  | punch_thickness
 
 // A value that's being typed. The part doesn't change until it's accepted.
 pub data Entry { field: Field, text: Text }
@@ -123,9 +130,10 @@ spec fn is_valid(entry: Entry, unit: Unit) -> Bool {
   match entry.field {
     :cell(:outside) => typed.outside_length(entry.text, unit) succeeds
     :cell(:angle) => typed.angle(entry.text) succeeds
-    :cell(:radius) | :shortest_section => typed.dimension(entry.text, unit) succeeds
+    :cell(:radius) | :shortest_section | :die_opening => typed.dimension(entry.text, unit) succeeds
     :thickness => typed.thickness(entry.text, unit) succeeds
     :k_factor => typed.k_factor(entry.text) succeeds
+    :punch_thickness => typed.punch_thickness(entry.text, unit) succeeds
   }
 }
 
@@ -164,6 +172,13 @@ spec fn is_entered(now: Part, was: Part, row: Size, entry: Entry) -> Bool {
         typed.dimension(text, unit) returns value and now.shortest_section == value
       else => now.shortest_section == was.shortest_section
     }
+    and match field {
+      :die_opening => typed.dimension(text, unit) returns die_opening
+        and now.brake == Brake { ..was.brake, die_opening }
+      :punch_thickness => typed.punch_thickness(text, unit) returns punch_thickness
+        and now.brake == Brake { ..was.brake, punch_thickness }
+      else => now.brake == was.brake
+    }
 }
 
 fn with_entry(take part: Part, row: Size, entry: Entry) -> Part {
@@ -180,6 +195,8 @@ fn with_entry(take part: Part, row: Size, entry: Entry) -> Part {
     :thickness => part.material = part.material.with_thickness(typed.thickness(text, unit))
     :k_factor => part.material = part.material.with_k_factor(typed.k_factor(text))
     :shortest_section => part.shortest_section = typed.dimension(text, unit)
+    :die_opening => part.brake.die_opening = typed.dimension(text, unit)
+    :punch_thickness => part.brake.punch_thickness = typed.punch_thickness(text, unit)
   }
 
   part
@@ -233,6 +250,7 @@ pub fn App.set_material(edit self, material: Material) {
   spec was = old @plan.part
   claim @plan.part.material == material and @plan.part.has_rows_of(was)
   claim @plan.part.unit == was.unit and @plan.part.shortest_section == was.shortest_section
+  claim @plan.part.brake == was.brake
 
   var changed = @plan.part
   changed.material = material
@@ -244,6 +262,7 @@ pub fn App.switch_unit(edit self) {
   spec was = old @plan.part
   claim @plan.part.unit != was.unit and @plan.part.has_rows_of(was)
   claim @plan.part.material == was.material and @plan.part.shortest_section == was.shortest_section
+  claim @plan.part.brake == was.brake
 
   var changed = @plan.part
   changed.unit = if changed.unit is :inches { :millimeters } else { :inches }

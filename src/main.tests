@@ -2,6 +2,7 @@
 import sockets { FakeSignals }
 import system { FakeDisk, FakeEnv, FakeLog, FakeStdin, FakeStdout }
 import unix { FakeTerminal }
+import ./brake { Brake }
 
 with Env = FakeEnv { vars: Map(), arguments: ["part.json"] },
   Fs, Disk, FileInfo, FileControl = FakeDisk.new(),
@@ -53,6 +54,16 @@ test "a part and its calibration are there the next time" {
   expect main() == 0 and Stdout.out.contains("Flat length: 177.20 mm")
 }
 
+test "an older file has no die and a 10 mm punch, and a brake that's set is saved" {
+  run_as_written()
+  Fs.files["part.json"] = copy `{"shortest_section":8,"sections":[50,30],"bends":[{}]}`.bytes
+  expect load("part.json").saved?.brake == Brake { die_opening: 0, punch_thickness: 10 }
+
+  Stdin.after(1s, "d12\rp6\rq")
+  expect main() == 0
+  expect load("part.json").saved?.brake == Brake { die_opening: 12, punch_thickness: 6 }
+}
+
 test "a saved calibration is kept, even in a part whose bend is too slight to test" {
   run_as_written()
   contents = `{"material":{"k_factor":0.042,"is_calibrated":true},`
@@ -90,6 +101,7 @@ test "a file that isn't a part is left alone" {
     `{"sections":[50,30],"bends":[{"angle":181}]}`,
     `{"sections":[50,30],"bends":[{"raduis":3}]}`,
     `{"sections":[50],"bends":[],"material":{"thickness":0}}`,
+    `{"sections":[50],"bends":[],"brake":{"punch_thickness":0.5}}`,
   )
   Fs.files["part.json"] = copy contents.bytes
   expect main() == 1 and Fs.files["part.json"] == contents

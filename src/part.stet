@@ -1,6 +1,7 @@
 // Everything that a member enters about a part.
 import json { Json }
 import ./bend { Bend, Material }
+import ./brake { Brake }
 import ./length { Dimension, Unit }
 
 pub type OutsideLength = Dimension where it > 0
@@ -11,6 +12,7 @@ pub type Part {
   pub material: Material = Material {},
   // The least outside length that the shop's tooling can bend.
   pub shortest_section: Dimension = 10,
+  pub brake: Brake = Brake {},
   pub readonly sections: List<OutsideLength>,
   pub readonly bends: List<Bend>,
 }
@@ -33,6 +35,7 @@ pub spec fn Part.has_settings_of(self, other: Part) -> Bool {
   @unit == other.unit
     and @material == other.material
     and @shortest_section == other.shortest_section
+    and @brake == other.brake
 }
 
 pub spec fn Part.has_rows_of(self, other: Part) -> Bool {

@@ -25,10 +25,10 @@ test "a Z is drawn to scale, with its reference edge and its short section label
 }
 
 // The side view's size on a screen of 80 by 24.
-const usual_size = (40, 18)
+const usual_size = (40, 17)
 
 // Its size above the line that says where lengths end.
-const size_with_advice = (40, 17)
+const size_with_advice = (40, 16)
 
 fn labels(part: Part, size: (Int, Int) = usual_size) -> List<Text> {
   drawn(part, size).text().words().map(word => Text(word))

@@ -1,5 +1,6 @@
 // Reads the numbers that a member types. A number is either kept exactly or refused.
 import ./bend { Angle, Degrees, KFactor, Ratio, Thickness }
+import ./brake { PunchThickness }
 import ./length { Dimension, Millimeters, Unit }
 import ./part { OutsideLength }
 
@@ -44,6 +45,11 @@ pub fn outside_length(text: Str, unit: Unit) -> OutsideLength {
 pub fn thickness(text: Str, unit: Unit) -> Thickness {
   Thickness.of(dimension(text, unit))
     else fail Refusal { message: "The thinnest sheet is 0.01 mm." }
+}
+
+pub fn punch_thickness(text: Str, unit: Unit) -> PunchThickness {
+  PunchThickness.of(dimension(text, unit))
+    else fail Refusal { message: "A punch has to be at least 1 mm thick." }
 }
 
 pub fn angle(text: Str) -> Angle {

@@ -64,6 +64,12 @@ fn settings(app: App) {
     setting("k", "K-factor {part.material.k_factor_text()}")
     setting("s", "Min section {unit.show_entered(part.shortest_section)} {unit.symbol}")
   })
+
+  opening = "{unit.show_entered(part.brake.die_opening)} {unit.symbol}"
+  ui.row(gap: 2, () => {
+    setting("d", "Die {if part.brake.has_die() { opening } else { "none" }}")
+    setting("p", "Punch {unit.show_entered(part.brake.punch_thickness)} {unit.symbol}")
+  })
 }
 
 fn setting(key: Str, text: Str) {
@@ -110,6 +116,8 @@ fn commands(edit app: App) {
   if ui.is_pressed(:char('t')) { app.begin_entry(:thickness) }
   if ui.is_pressed(:char('k')) { app.begin_entry(:k_factor) }
   if ui.is_pressed(:char('s')) { app.begin_entry(:shortest_section) }
+  if ui.is_pressed(:char('d')) { app.begin_entry(:die_opening) }
+  if ui.is_pressed(:char('p')) { app.begin_entry(:punch_thickness) }
   if ui.is_pressed(:char('c'), help: "calibrate") {
     app.mode = :calibrating(Form.new(app.plan.part))
   }
@@ -130,6 +138,8 @@ fn prompt(edit app: App) {
     :thickness => "Thickness of the sheet ({unit.symbol}):"
     :k_factor => "K-factor (0 to 1):"
     :shortest_section => "Shortest outside length that the tooling can bend ({unit.symbol}):"
+    :die_opening => "Opening of the die, or 0 for none ({unit.symbol}):"
+    :punch_thickness => "Thickness of the punch ({unit.symbol}):"
   }
 
   var is_entered = false

@@ -2,6 +2,7 @@
 import random
 import ./app { Mode }
 import ./bend { Bend, Material }
+import ./brake { Brake, PunchThickness }
 import ./crossing
 import ./handbook { is_rounding_of }
 import ./length { Dimension }
@@ -65,6 +66,19 @@ test "typing replaces a cell, and moving on accepts it" {
 
 test "t and k set the material" {
   expect part_after("t2\rk.33\r").material == Material { thickness: 2, k_factor: 0.33 }
+}
+
+test "d and p set the brake, in the part's unit" {
+  expect shows(screen_after(each("", "d9\rd0\r", "d9\rp6\ruu")), "d Die none p Punch 10 mm")
+  expect shows(screen_after("d9\rp1\r"), "d Die 9 mm p Punch 1 mm")
+  expect shows(screen_after("id1/2\rp1/4\r"), "d Die 0.5 in p Punch 0.25 in")
+  expect part_after("id1/2\rp1/4\r").brake == Brake { die_opening: 12.7, punch_thickness: 6.35 }
+}
+
+test "a punch of under 1 mm is refused" {
+  keys = each("p0.5\r", "p0\r", "p0.999999\r", "ip0.039\r")
+  expect part_after(keys).brake == Brake {}
+  expect shows(screen_after(keys), "A punch has to be at least 1 mm thick.")
 }
 
 test "a refused value stays open to be corrected, and changes nothing" {
@@ -431,7 +445,7 @@ fn check_table_screen(screen: Str, app: App) {
 // Checks the screen at the start, and after each key.
 fn press_any_keys(take part: Part, choices: [u8]) {
   typing: List<Str> = ["5", "90", "180", ".", "0", "\r", "\t", up, down, left, escape, "\x7f"]
-  keys = typing + ["\x1b[6~", "a", "a", "x", "f", "u", "t", "k", "s", "c", "m", "i"]
+  keys = typing + ["\x1b[6~", "a", "a", "x", "f", "u", "t", "k", "s", "d", "p", "c", "m", "i"]
   var app = App.new(part), session = ui.Session.new((80, 24), theme)
   check_table_screen(render(edit session, edit app).text(), app)
   for choice in choices.first_items(40) {
@@ -493,7 +507,13 @@ test "every screen has the verdict, the flat length and a failed save, however i
 }
 
 // A slow model of editing. Each row is a section and the bend after it, and the last has no bend.
-data Sheet { rows: List<(Int, Bend?)>, thickness: Int, shortest: Int }
+data Sheet {
+  rows: List<(Int, Bend?)>,
+  thickness: Int,
+  shortest: Int,
+  die: Int = 0,
+  punch: Int = 10,
+}
 
 type Value = Int where 1 <= it <= 180
 
@@ -503,6 +523,8 @@ type Edit =
   | radius(Value)
   | thickness(Value)
   | shortest(Value)
+  | die(Value)
+  | punch(Value)
   | refused
   | flip
   | add
@@ -517,6 +539,7 @@ fn Sheet.part(self) -> Part {
   var part = Part.new(OutsideLength(@rows[0].0), folds)
   part.material = Material { thickness: bend.Thickness(@thickness) }
   part.shortest_section = Dimension(@shortest)
+  part.brake = Brake { die_opening: Dimension(@die), punch_thickness: PunchThickness(@punch) }
   part
 }
 
@@ -544,6 +567,14 @@ fn Sheet.apply(edit self, row: Size, action: Edit) -> Text {
     (:shortest(n), _) => {
       @shortest = n
       "s{n}\r"
+    }
+    (:die(n), _) => {
+      @die = n
+      "d{n}\r"
+    }
+    (:punch(n), _) => {
+      @punch = n
+      "p{n}\r"
     }
     (:refused, _) => "0\r{down}{escape}"
     (:flip, some(turn)) => {
