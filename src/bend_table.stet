@@ -70,7 +70,7 @@ fn is_flagged(plan: Plan, row: Size) -> Bool {
 }
 
 fn cell_text(plan: Plan, row: Size, heading: Heading) -> Text {
-  // A row's number is flagged if its section is too short, or it or its bend is in the crossing.
+  // A row's number is flagged if its section or its bend is.
   claim if heading is :number {
     result
       == if plan.is_flagged(:section(row)) or plan.is_flagged(:bend(row)) {

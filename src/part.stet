@@ -30,6 +30,10 @@ pub fn Part.bracket() -> Part { Part.new(50, [(Bend {}, 30)]) }
 
 pub fn Part.has_bend_past_square(self) -> Bool { @bends.any(bend => bend.is_past_square()) }
 
+pub fn Part.is_die_too_narrow(self) -> Bool {
+  @bends.any(bend => @brake.is_too_narrow_for(bend, @material.thickness))
+}
+
 // Whether all but the sections and bends is the same.
 pub spec fn Part.has_settings_of(self, other: Part) -> Bool {
   @unit == other.unit

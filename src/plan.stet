@@ -1,4 +1,5 @@
 // All that's worked out from a part: its blank, its problems and whether it's ready to cut.
+import ./brake
 import ./crossing { Crossing }
 import ./flat { Flat }
 import ./length
@@ -38,7 +39,9 @@ spec fn has_problem(part: Part, problem: Problem) -> Bool {
 
 // This goes by the part alone, and by nothing that a Plan has stored.
 pub spec fn can_be_cut(part: Part) -> Bool {
-  (every i in 0..part.sections.size { not is_too_short(part, i) }) and crossing.find(part) is none
+  (every i in 0..part.sections.size { not is_too_short(part, i) })
+    and crossing.find(part) is none
+    and not part.is_die_too_narrow()
 }
 
 // A section can be too short for its own bends, or for the tooling.
@@ -72,7 +75,8 @@ pub fn Plan.is_ready(self) -> Bool {
   }
 
   // Nothing is held back without a reason.
-  claim result == (@problems.is_empty() and crossing.find(@part) is none)
+  claim result
+    == (@problems.is_empty() and crossing.find(@part) is none and not @part.is_die_too_narrow())
   claim result == can_be_cut(@part)
 
   prove every i in 0..@part.sections.size {
@@ -80,7 +84,7 @@ pub fn Plan.is_ready(self) -> Bool {
       and @problems.has(:too_short_for_tooling(i)) == has_problem(@part, :too_short_for_tooling(i))
   }
 
-  @problems.is_empty() and @collision is none
+  @problems.is_empty() and @collision is none and not @part.is_die_too_narrow()
 }
 
 pub fn Plan.verdict(self) -> Str {
@@ -92,16 +96,28 @@ pub fn Plan.verdict(self) -> Str {
 pub fn Plan.is_flagged(self, place: Place) -> Bool {
   claim result
     == ((place is :section(i) and is_too_short(@part, i))
+      or (place is :bend(j) and @is_stopped_by_brake(j))
       or (@collision is some(pair) and (place == pair.first or place == pair.second)))
 
   if @collision is some(pair) and (place == pair.first or place == pair.second) { return true }
-  place is :section(i) and @problems.any(problem => problem.section() == i)
+  match place {
+    :section(i) => @problems.any(problem => problem.section() == i)
+    :bend(i) => @is_stopped_by_brake(i)
+  }
+}
+
+fn Plan.is_stopped_by_brake(self, index: Size) -> Bool {
+  bend = @part.bends.get(index) else return false
+  @part.brake.is_too_narrow_for(bend, @part.material.thickness)
 }
 
 // Says why the part isn't ready, in a sentence for each reason.
 pub fn Plan.reasons(self) -> List<Text> {
   claim result.is_empty() == @is_ready()
-  claim result.size == @problems.size + if @collision is none { 0 } else { 1 }
+  claim result.size
+    == @problems.size
+      + (if @collision is none { 0 } else { 1 })
+      + (if @brake_reason() is none { 0 } else { 1 })
   claim every problem: Problem {
     if has_problem(@part, problem) { result.has(@describe(problem)) }
   }
@@ -110,9 +126,19 @@ pub fn Plan.reasons(self) -> List<Text> {
     result[0] == "The profile crosses itself: {pair.second} runs into {pair.first}."
   }
 
-  too_short = @problems.map(problem => @describe(problem))
-  pair = @collision else return too_short
-  ["The profile crosses itself: {pair.second} runs into {pair.first}."] + too_short
+  claim if @brake_reason() is some(reason) { result[result.size - 1] == reason }
+
+  var others = @problems.map(problem => @describe(problem))
+  if @brake_reason() is some(reason) { others.push(reason) }
+  pair = @collision else return others
+  ["The profile crosses itself: {pair.second} runs into {pair.first}."] + others
+}
+
+fn Plan.brake_reason(self) -> Text? {
+  if not @part.is_die_too_narrow() { return none }
+  least = @part.bends.map(bend => brake.least_opening(bend, @part.material.thickness)).max()
+    else panic("one of the bends doesn't fit")
+  "The die is too narrow. It needs {@part.unit.show_minimum(least)} {@part.unit.symbol}."
 }
 
 fn Plan.describe(self, problem: Problem) -> Text {

@@ -1,4 +1,5 @@
 import ./bend { Bend }
+import ./length { Dimension }
 
 fn reasons(part: Part) -> List<Text> { Plan.new(part).reasons() }
 
@@ -35,4 +36,54 @@ test "a bend that's run into is flagged, and not the section before it" {
   plan = Plan.new(Part.new(40.3, [(Bend {}, 26), (Bend {}, 46.5), (curl, 16)]))
   expect plan.reasons() == ["The profile crosses itself: bend 3 runs into section 1."]
   expect plan.is_flagged(:bend(2)) and not plan.is_flagged(:section(2))
+}
+
+fn with_die(take part: Part, opening: Dimension) -> Part {
+  part.brake.die_opening = opening
+  part
+}
+
+// They're numbered from 1.
+fn flagged_bends(part: Part) -> List<Int> {
+  plan = Plan.new(part)
+  List.filled_by(part.bends.size, i => i + 1).filter(n => plan.is_flagged(:bend(n - 1)))
+}
+
+test "a die has to open to six times the thickness" {
+  expect reasons(with_die(Part.bracket(), each(0, 9))).is_empty()
+
+  narrow = with_die(Part.bracket(), each(0.000001, 8.999, 8.999999))
+  expect reasons(narrow) == ["The die is too narrow. It needs 9.00 mm."]
+  expect Plan.new(narrow).verdict() == "DO NOT CUT" and flagged_bends(narrow) == [1]
+}
+
+test "the bends that don't fit the die are flagged, and share a reason that fits them all" {
+  expect reasons(with_die(Part.new(50, [(Bend { radius: 28.5 }, 30)]), 12))
+    == ["The die is too narrow. It needs 60.00 mm."]
+
+  var part = with_die(
+    Part.new(50, [
+      (Bend { radius: 5 }, 90),
+      (Bend { radius: 4.5 }, 90),
+      (Bend { radius: 6.001 }, 50),
+    ]),
+    12,
+  )
+  expect reasons(part) == ["The die is too narrow. It needs 15.01 mm."]
+  expect flagged_bends(part) == [1, 3]
+
+  part.unit = :inches
+  expect reasons(part) == ["The die is too narrow. It needs 0.591 in."]
+}
+
+test "a narrow die is the last reason, even if the part can't be folded" {
+  expect reasons(with_die(Part.new(2, [(Bend {}, 30)]), 8)) == [
+    "Section 1 has no room for its bends. It needs 3.00 mm.",
+    "Section 1 is too short for the tooling, which needs 10.00 mm.",
+    "The die is too narrow. It needs 9.00 mm.",
+  ]
+}
+
+test "the brake doesn't matter to a part with no bends" {
+  expect Plan.new(with_die(Part.new(1, []), each(1, 500))).is_ready()
 }
