@@ -78,9 +78,10 @@ fn overlap(a: Hull, b: Hull) -> Bool {
   overlap(Hull.new(first), tighter) or overlap(Hull.new(second), tighter)
 }
 
-// Returns the first piece that runs into an earlier one, and that earlier one.
-pub fn find(part: Part) -> Crossing? {
-  spec pieces = profile.fold(part)
+// Returns the first piece that runs into an earlier one, and that earlier one. The bends in
+// `unmade` lie flat.
+pub fn find(part: Part, unmade: [Size] = []) -> Crossing? {
+  spec pieces = profile.fold(part, unmade)
 
   // All of the metal is searched, and no pair of its pieces is left out.
   claim (result is none) == every later in 0..pieces.size {
@@ -99,7 +100,7 @@ pub fn find(part: Part) -> Crossing? {
     }
   }
 
-  hulls = profile.fold(part).map(piece => Hull.new(piece))
+  hulls = profile.fold(part, unmade).map(piece => Hull.new(piece))
   for later in 0..hulls.size {
     for earlier in 0..later {
       if overlap(hulls[earlier], hulls[later]) {

@@ -85,6 +85,13 @@ test "an edge may sit in the hollow of a curve" {
   expect find(longer) == Crossing { first: :section(0), second: :bend(2) }
 }
 
+test "a part can cross itself on the way to a shape that doesn't" {
+  (up, down) = (Bend { angle: 180 }, Bend { angle: 180, direction: :down })
+  part = Part.new(50, [(up, 20), (down, 80), (up, 80)])
+  expect find(part) is none and find(part, unmade: [0]) is none
+  expect find(part, unmade: [1]) == Crossing { first: :section(0), second: :section(3) }
+}
+
 type Small = Int where 0 <= it <= 12
 type FoldCount = Int where 0 <= it <= 5
 type Eighths = Int where 1 <= it <= 8
@@ -169,9 +176,9 @@ test "a part crosses or not, whichever way it's mirrored" (folds: List<Fold>) {
 }
 
 // Returns whether the part crosses itself, once the exact model has agreed.
-fn crosses(part: Part) -> Bool {
-  found = find(part)
-  metal = solids.of(part)
+fn crosses(part: Part, unmade: [Size] = []) -> Bool {
+  found = find(part, unmade)
+  metal = solids.of(part, unmade)
   for i, later in metal {
     if found is some(pair) and pair.second == later.place {
       // It's no false alarm, and the two places that it names do meet. One of those may be a
@@ -215,4 +222,10 @@ test "it agrees with an exact model in any sheet, right up to where a crossing b
   }
 
   expect crosses(crossed) and not crosses(clear)
+}
+
+test "it agrees with the exact model while some bends still lie flat" (seed: u64) {
+  var rng = random.new(seed)
+  part = handbook.draw_part(edit rng, 8)
+  _ = crosses(part, List.filled_by(8, i => Size(i)).filter(_ => rng.below(3) == 0))
 }

@@ -1,7 +1,7 @@
 // The folded part as it's seen from the side, in millimeters. It starts at the reference edge, at
 // the origin, and sets off to the right with its marked face on top.
 import vectors { Vec2, vec2 }
-import ./bend { Bend }
+import ./bend { Bend, Material }
 import ./flat
 import ./length { Length }
 import ./part { Part }
@@ -44,11 +44,12 @@ pub fn Piece.halves(self) -> [Piece; 2] {
   [first, Piece { ..first, start: first.point_at(1.0), heading: first.heading_at(1.0) }]
 }
 
-// Returns the pieces in order. None of them turns by more than a right angle.
-pub fn fold(part: Part) -> List<Piece> {
+// Returns the pieces in order. None of them turns by more than a right angle. The bends in `unmade`
+// lie flat, each as long as its allowance.
+pub fn fold(part: Part, unmade: [Size] = []) -> List<Piece> {
   // Every section and every bend has its metal, in order, and there's no other.
-  claim result.map(piece => piece.place) == places_before(part, part.sections.size)
-  claim every piece in result { has_its_shape(piece, part) }
+  claim result.map(piece => piece.place) == places_before(part, unmade, part.sections.size)
+  claim every piece in result { has_its_shape(piece, part, unmade) }
 
   // The metal is one strip, with no gap or kink between its pieces.
   claim every i in 1..result.size { carries_on(result[i - 1], result[i]) }
@@ -56,8 +57,8 @@ pub fn fold(part: Part) -> List<Piece> {
   thickness = F64(part.material.thickness)
   var pieces = List<Piece>(), start: Point = vec2(0.0, 0.0), heading = 0.0
   for i in 0..part.sections.size {
-    invariant pieces.map(piece => piece.place) == places_before(part, i)
-    invariant every piece in pieces { has_its_shape(piece, part) }
+    invariant pieces.map(piece => piece.place) == places_before(part, unmade, i)
+    invariant every piece in pieces { has_its_shape(piece, part, unmade) }
     invariant every j in 1..pieces.size { carries_on(pieces[j - 1], pieces[j]) }
     invariant if pieces.last() is some(last) {
       identical(start, last.point_at(1.0)) and identical(heading, last.heading_at(1.0))
@@ -71,7 +72,7 @@ pub fn fold(part: Part) -> List<Piece> {
     prove every j in 1..pieces.size { carries_on(pieces[j - 1], pieces[j]) }
 
     bend = part.bends.get(i) else break
-    curve = Piece {
+    var curve = Piece {
       place: :bend(i),
       start: straight.point_at(1.0),
       heading: straight.heading_at(1.0),
@@ -80,8 +81,13 @@ pub fn fold(part: Part) -> List<Piece> {
       thickness,
     }
 
+    is_made = not unmade.has(i)
+    if not is_made {
+      (curve.length, curve.turn) = (flat_length(bend, part.material), 0.0)
+    }
+
     prove carries_on(straight, curve) and carries_on(straight, curve.halves()[0])
-    if bend.angle > 90 { pieces.extend(curve.halves()) } else { pieces.push(curve) }
+    if is_made and bend.angle > 90 { pieces.extend(curve.halves()) } else { pieces.push(curve) }
     last = pieces[pieces.size - 1]
     (start, heading) = (last.point_at(1.0), last.heading_at(1.0))
   }
@@ -89,22 +95,31 @@ pub fn fold(part: Part) -> List<Piece> {
   pieces
 }
 
-// The first `count` sections, each with the bend after it. A bend past a right angle comes twice.
-spec fn places_before(part: Part, count: Size) -> [Place] {
+fn flat_length(turn: Bend, material: Material) -> F64 {
+  length.to_mm(bend.allowance(turn, material))
+}
+
+// The first `count` sections, each with the bend after it. A bend that's folded past a right angle
+// comes twice.
+spec fn places_before(part: Part, unmade: [Size], count: Size) -> [Place] {
   claim every i in 0..count { result.has(:section(i)) }
   claim every i in 0..min(count, part.bends.size) { result.has(:bend(i)) }
 
   if count == 0 { return [] }
   i = count - 1
-  up_to_section = places_before(part, i) + [Place.section(i)]
+  up_to_section = places_before(part, unmade, i) + [Place.section(i)]
   bend = part.bends.get(i) else return up_to_section
-  up_to_section + if bend.angle > 90 { [Place.bend(i), Place.bend(i)] } else { [Place.bend(i)] }
+  is_halved = bend.angle > 90 and not unmade.has(i)
+  up_to_section + if is_halved { [Place.bend(i), Place.bend(i)] } else { [Place.bend(i)] }
 }
 
-spec fn has_its_shape(piece: Piece, part: Part) -> Bool {
+spec fn has_its_shape(piece: Piece, part: Part, unmade: [Size]) -> Bool {
   thickness = F64(part.material.thickness)
   identical(piece.thickness, thickness) and match piece.place {
     :section(i) => i < part.sections.size and is_straight_of(piece, flat.straight(part, i))
+    :bend(i) if unmade.has(i) => i < part.bends.size
+      and piece.turn == 0.0
+      and identical(piece.length, flat_length(part.bends[i], part.material))
     :bend(i) => i < part.bends.size and is_curve_of(piece, part.bends[i], thickness)
   }
 }

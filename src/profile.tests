@@ -1,5 +1,7 @@
 // These measure the folded profile, as someone would measure the finished part.
+import random
 import ./bend { Angle, Bend, Direction }
+import ./handbook
 
 // Returns the width and the height of the box that the metal just fits in.
 fn overall_size(part: Part) -> (Text, Text) {
@@ -44,4 +46,11 @@ test "up to a right angle, the lengths reach the corner of the outside faces" (
   corner = vec2(50.0, -0.75 * up)
   expected = corner + unit_vector(bend.radians() * up) * 30.0
   expect (last.point_at(1.0, -0.75 * up) - expected).length() < 1e-9
+}
+
+test "with no bend made, the profile is the blank" (seed: u64) {
+  var rng = random.new(seed)
+  part = handbook.draw_part(edit rng, 3)
+  end = fold(part, unmade: [0, 1, 2])[6].point_at(1.0)
+  expect (end - vec2(handbook.flat_length(part), 0.0)).length() < 1e-9
 }

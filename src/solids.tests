@@ -15,7 +15,7 @@ type Side =
 pub type Solid { pub place: Place, sides: List<Side> }
 
 // It follows the face that isn't marked, and goes around each bend's center.
-pub fn of(part: Part) -> List<Solid> {
+pub fn of(part: Part, unmade: [Size] = []) -> List<Solid> {
   thickness = F64(part.material.thickness)
   var solids = List<Solid>(), at: Point = vec2(0.0, 0.0), degrees = 0.0
   for i in 0..part.sections.size {
@@ -28,6 +28,16 @@ pub fn of(part: Part) -> List<Solid> {
     })
 
     bend = part.bends.get(i) else break
+    if unmade.has(i) {
+      at = end + ahead * handbook.allowance(bend, part.material)
+      solids.push(Solid {
+        place: :bend(i),
+        sides: faces + [through(end, ahead), through(at, -ahead)],
+      })
+
+      continue
+    }
+
     radius = F64(bend.radius)
     to_center = if bend.direction is :up { radius + thickness } else { -radius }
     center = end + left * to_center
