@@ -8,7 +8,7 @@ import ./part { Part }
 import ./profile { Piece, Place, Point, unit_vector }
 
 // Metal may overlap by this many millimeters, so that rounding can't turn a touch into a crossing.
-const max_overlap = 0.0005
+pub const max_overlap = 0.0005
 
 // Two hulls this close to their curves can't add up to `max_overlap` between them.
 const max_slack = max_overlap / 4.0
@@ -16,10 +16,15 @@ const max_slack = max_overlap / 4.0
 pub data Crossing { first: Place, second: Place }
 
 // `axes` has the normal of each side, and `slack` is how far the hull strays from the metal.
-type Hull { piece: Piece, corners: [Point; 5], axes: [Point; 5], slack: F64 }
+pub type Hull {
+  pub readonly piece: Piece,
+  pub readonly corners: [Point; 5],
+  axes: [Point; 5],
+  slack: F64,
+}
 
 // A curve's hull has its two ends, the chord of its inside, and the two tangents of its outside.
-fn Hull.new(piece: Piece) -> Hull {
+pub fn Hull.new(piece: Piece) -> Hull {
   half = piece.thickness / 2.0
   sweep = piece.turn.abs()
   slack = if sweep == 0.0 {
@@ -40,6 +45,9 @@ fn Hull.new(piece: Piece) -> Hull {
   axes = [start, end, start.perpendicular(), end.perpendicular(), chord.perpendicular()]
   Hull { piece, corners, axes, slack }
 }
+
+// Whether it's close enough to its metal to stand for it.
+pub fn Hull.is_tight(self) -> Bool { @slack <= max_slack }
 
 fn Hull.shadow(self, axis: Point) -> (F64, F64) {
   var low = F64.infinity(), high = -F64.infinity()
@@ -71,7 +79,7 @@ fn overlap(a: Hull, b: Hull) -> Bool {
   allowed = allowed_overlap(a.piece, b.piece)
   if a.axes.any(axis => are_apart_along(a, b, axis, allowed)) { return false }
   if b.axes.any(axis => are_apart_along(a, b, axis, allowed)) { return false }
-  if max(a.slack, b.slack) <= max_slack { return true }
+  if a.is_tight() and b.is_tight() { return true }
 
   (looser, tighter) = if a.slack > b.slack { (a, b) } else { (b, a) }
   [first, second] = looser.piece.halves()
