@@ -1,9 +1,13 @@
-// Parts to try at the brake. The sheet and each radius are 1.5 mm, and the punch is 10 mm.
+// Parts to try at the brake.
+import random { Rng }
 import ./bend { Angle, Bend }
+import ./brake { PunchThickness }
+import ./handbook { millimeters }
 import ./length { Dimension }
 import ./part { OutsideLength, Part }
 
-// An angle that's negative is bent down. With no angles, every bend is 90° up.
+// An angle that's negative is bent down. With no angles, every bend is 90° up. The sheet and each
+// radius are 1.5 mm, and the punch is 10 mm.
 pub fn bent(sections: List<OutsideLength>, angles: List<Int> = [], die: Dimension = 12) -> Part {
   folds = List.filled_by(sections.size - 1, i => {
     angle = if angles.is_empty() { 90 } else { angles[i] }
@@ -22,5 +26,22 @@ pub fn bent(sections: List<OutsideLength>, angles: List<Int> = [], die: Dimensio
 pub fn hemmed(lip: OutsideLength, direction: bend.Direction, die: Dimension) -> Part {
   var part = bent([lip, 50, 30], die: die)
   part.set_bend(0, Bend { angle: 180, direction, radius: 0 })
+  part
+}
+
+// Its die fits its bends, and most of its sections are long enough to span that.
+pub fn draw(edit rng: Rng, bend_count: Size) -> Part {
+  var part = handbook.draw_part(edit rng, bend_count)
+  thickness = F64(part.material.thickness)
+  part.brake.die_opening = Dimension(millimeters(thickness * (14.001 + rng.float())))
+  part.brake.punch_thickness = PunchThickness(millimeters(1.0 + 8.0 * thickness * rng.float()))
+  for i in 0..part.sections.size {
+    if rng.below(8) == 0 { continue }
+    part.set_section(
+      i,
+      OutsideLength(part.sections[i] + millimeters(60.0 * thickness * rng.float())),
+    )
+  }
+
   part
 }

@@ -1,5 +1,6 @@
-// An exact model of the folded metal, to compare the search for a crossing against. It has no hulls
-// and no halving: each section and bend is the region inside four lines or circles.
+// An exact model of the folded metal, to compare the search for a crossing and the brake's steps
+// against. It has no hulls and no halving: each section and bend is the region inside four lines or
+// circles.
 import math { pi }
 import vectors { vec2 }
 import ./handbook
@@ -51,6 +52,44 @@ pub fn of(part: Part, unmade: [Size] = []) -> List<Solid> {
   }
 
   solids
+}
+
+// The punch and the die as they close on one of the bends in `metal`. Each is made of several
+// solids.
+pub fn tools(part: Part, metal: [Solid], index: Size) -> (List<Solid>, List<Solid>) {
+  place = Place.bend(index)
+  curve = metal.first_where(solid => solid.place == place) else panic("every bend has a solid")
+  [:line(ahead, _), :line(back, _), :within(center, outside), :beyond(_, inside)] =
+    curve.sides else panic("that bend is folded")
+
+  // These point from each of the V's sides toward the punch.
+  inward = if part.bends[index].direction is :up { 1.0 } else { -1.0 }
+  normals: List<Point> = [ahead.perpendicular() * inward, -back.perpendicular() * inward]
+  up = (normals[0] + normals[1]).normalize_or_zero()
+
+  above_nose = through(center - normals[0] * inside, up)
+  punch: List<List<Side>> = [
+    [:within(center, inside)],
+    [above_nose] + normals.map(normal => through(center - normal * inside, normal)),
+  ]
+  under_curve: List<Side> = [
+    through(center, ahead),
+    through(center, back),
+    :beyond(center, outside),
+  ]
+  die = [under_curve]
+    + normals.map(normal => List.filled(1, through(center - normal * outside, -normal)))
+
+  punch_walls = walls(center, up.perpendicular(), F64(part.brake.punch_thickness))
+  die_walls = walls(center, up.perpendicular(), F64(part.brake.die_opening))
+  (
+    punch.map(sides => Solid { place, sides: sides + punch_walls }),
+    die.map(sides => Solid { place, sides: sides + die_walls }),
+  )
+}
+
+fn walls(center: Point, across: Point, width: F64) -> List<Side> {
+  [across, -across].map(normal => through(center - normal * (width / 2.0), normal))
 }
 
 // Whether a round wire this thick would fit inside both. If they share any room, that room has a

@@ -1,5 +1,9 @@
+import random { Rng }
+import ./handbook
+import ./length { Millimeters }
 import ./part { OutsideLength }
 import ./samples { bent, hemmed }
+import ./solids
 
 test "each side has to reach the die's edge" {
   // A right angle needs the opening over √2, which is 14.1421356 here.
@@ -45,4 +49,93 @@ test "a closed hem that reaches into the V hits the tool on its side" {
 
 test "a bend that clears the tools at 135° can still close into the part" {
   expect failure(bent([50, 20, 80, 80], [180, -180, 180]), 2, unmade: [1]) == :folds_into_itself
+}
+
+// By how much the shorter side spans the die. It goes by where each bend starts and ends on the
+// blank.
+fn spare_span(part: Part, index: Size, unmade: [Size]) -> F64 {
+  half_widths = part.bends.map(turn => handbook.allowance(turn, part.material) / 2.0)
+  middle = handbook.centerline(part, index)
+  var nearest = min(middle, handbook.flat_length(part) - middle)
+  for i, half_width in half_widths {
+    if i == index or unmade.has(i) { continue }
+    nearest = min(nearest, (handbook.centerline(part, i) - middle).abs() - half_width)
+  }
+
+  half_angle = (min(F64(part.bends[index].angle), 135.0) / 2.0).to_radians()
+  to_corner = (F64(part.bends[index].radius) + F64(part.material.thickness)) * half_angle.tan()
+  nearest - half_widths[index] + to_corner - F64(part.brake.die_opening) / 2.0 / half_angle.cos()
+}
+
+// Nothing that comes before the failure overlaps by more than NOTES.md allows, and the failure
+// itself is no false alarm.
+fn check_failure(part: Part, index: Size, unmade: [Size]) {
+  found = failure(part, index, unmade)
+  if found == :cannot_span {
+    expect spare_span(part, index, unmade) < 0.0
+    return
+  }
+
+  expect spare_span(part, index, unmade) > -1e-8
+
+  var stroke = part
+  if part.bends[index].angle > 135 {
+    stroke.set_bend(index, Bend { ..part.bends[index], angle: 135 })
+  }
+
+  (metal, finished) = (solids.of(stroke, unmade), solids.of(part, unmade))
+  (punch, die) = solids.tools(stroke, metal, index)
+  for (kind, moving, obstacles) in [
+    (Failure.hits_punch, metal, punch),
+    (Failure.hits_die, metal, die),
+    (Failure.folds_into_itself, finished, finished),
+  ] {
+    diameter = if found == kind { 1e-6 } else { 0.001 }
+    is_hit = moving.any(a => obstacles.any(b => a != b and a.shares(b, diameter)))
+    expect is_hit == (found == kind)
+    if is_hit { return }
+  }
+}
+
+// Returns two parts that differ in one section, and that section. The step fails for `kind` in the
+// first alone.
+fn draw_pair(edit rng: Rng, kind: Failure, index: Size, unmade: [Size]) -> (Part, Part, Size) {
+  loop {
+    part = samples.draw(edit rng, 5)
+    if failure(part, index, unmade) != kind { continue }
+    section = rng.below(part.sections.size)
+    var other = part
+    handbook.draw_section(edit rng, edit other, section)
+    if failure(other, index, unmade) != kind { return (part, other, section) }
+  }
+}
+
+test "it agrees with an exact model of the metal and the tools" (seed: u64) {
+  var rng = random.new(seed)
+  part = samples.draw(edit rng, 6)
+  for index in 0..6 {
+    check_failure(
+      part,
+      index,
+      List.filled_by(6, i => Size(i)).filter(i => i != index and rng.below(3) == 0),
+    )
+  }
+}
+
+test "it agrees with that model right up to where each failure begins" (seed: u64, kind: Failure) {
+  var rng = random.new(seed)
+  var bends: List<Size> = [0, 1, 2, 3, 4]
+  rng.shuffle(edit bends)
+  (index, unmade) = (bends[0], bends.last_items(rng.below(3)))
+
+  var (failing, other, section) = draw_pair(edit rng, kind, index, unmade)
+  while (failing.sections[section].units - other.sections[section].units).abs() > 1 {
+    halfway = (failing.sections[section].units + other.sections[section].units) / 2
+    var between = failing
+    between.set_section(section, OutsideLength(Millimeters.units(halfway)))
+    if failure(between, index, unmade) == kind { failing = between } else { other = between }
+  }
+
+  check_failure(failing, index, unmade)
+  check_failure(other, index, unmade)
 }
