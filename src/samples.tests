@@ -29,6 +29,14 @@ pub fn hemmed(lip: OutsideLength, direction: bend.Direction, die: Dimension) -> 
   part
 }
 
+// Sections of 30, bent up and down by turns.
+pub fn stairs(bend_count: Size) -> Part {
+  bent(
+    List.filled(bend_count + 1, OutsideLength(30)),
+    List.filled_by(bend_count, i => if i % 2 == 0 { 90 } else { -90 }),
+  )
+}
+
 // Its die fits its bends, and most of its sections are long enough to span that.
 pub fn draw(edit rng: Rng, bend_count: Size) -> Part {
   var part = handbook.draw_part(edit rng, bend_count)
