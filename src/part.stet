@@ -30,6 +30,9 @@ pub fn Part.bracket() -> Part { Part.new(50, [(Bend {}, 30)]) }
 
 pub fn Part.has_bend_past_square(self) -> Bool { @bends.any(bend => bend.is_past_square()) }
 
+// A part with no bends never goes into the brake.
+pub fn Part.needs_order(self) -> Bool { @brake.has_die() and not @bends.is_empty() }
+
 pub fn Part.is_die_too_narrow(self) -> Bool {
   @bends.any(bend => @brake.is_too_narrow_for(bend, @material.thickness))
 }

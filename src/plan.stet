@@ -1,8 +1,10 @@
-// All that's worked out from a part: its blank, its problems and whether it's ready to cut.
+// All that's worked out from a part: its blank, its problems, its order and whether it's ready to
+// cut.
 import ./brake
 import ./crossing { Crossing }
 import ./flat { Flat }
 import ./length
+import ./order { Outcome }
 import ./part { Part }
 import ./profile { Place }
 
@@ -20,6 +22,7 @@ pub type Plan {
   pub readonly blank: Flat?,
   pub readonly problems: List<Problem>,
   pub readonly collision: Crossing?,
+  pub readonly ordering: Outcome?,
 }
   claim if @blank is some(cut) { flat.is_blank_for(cut, @part) }
   claim (@blank is none) == any i in 0..@part.sections.size { flat.straight(@part, i) < 0 }
@@ -27,6 +30,8 @@ pub type Plan {
   claim every problem: Problem { @problems.has(problem) == has_problem(@part, problem) }
   // A part that can't be folded at all has no profile to test.
   claim @collision == if @blank is none { none } else { crossing.find(@part) }
+  claim @ordering
+    == if is_otherwise_ready(@part) and @part.needs_order() { order.find(@part) } else { none }
 
 spec fn has_problem(part: Part, problem: Problem) -> Bool {
   match problem {
@@ -39,6 +44,11 @@ spec fn has_problem(part: Part, problem: Problem) -> Bool {
 
 // This goes by the part alone, and by nothing that a Plan has stored.
 pub spec fn can_be_cut(part: Part) -> Bool {
+  is_otherwise_ready(part) and (not part.needs_order() or order.find(part) is :found(_))
+}
+
+// Whether nothing but the order of its bends could hold the part back.
+pub spec fn is_otherwise_ready(part: Part) -> Bool {
   (every i in 0..part.sections.size { not is_too_short(part, i) })
     and crossing.find(part) is none
     and not part.is_die_too_narrow()
@@ -65,7 +75,9 @@ pub fn Plan.new(take part: Part) -> Plan {
 
   blank = flat.unfold(part)
   collision = if blank is none { none } else { crossing.find(part) }
-  Plan { part, blank, problems, collision }
+  is_sound = problems.is_empty() and collision is none and not part.is_die_too_narrow()
+  ordering: Outcome? = if is_sound and part.needs_order() { order.find(part) } else { none }
+  Plan { part, blank, problems, collision, ordering }
 }
 
 pub fn Plan.is_ready(self) -> Bool {
@@ -76,7 +88,10 @@ pub fn Plan.is_ready(self) -> Bool {
 
   // Nothing is held back without a reason.
   claim result
-    == (@problems.is_empty() and crossing.find(@part) is none and not @part.is_die_too_narrow())
+    == (@problems.is_empty()
+      and crossing.find(@part) is none
+      and not @part.is_die_too_narrow()
+      and not @lacks_order())
   claim result == can_be_cut(@part)
 
   prove every i in 0..@part.sections.size {
@@ -84,8 +99,13 @@ pub fn Plan.is_ready(self) -> Bool {
       and @problems.has(:too_short_for_tooling(i)) == has_problem(@part, :too_short_for_tooling(i))
   }
 
-  @problems.is_empty() and @collision is none and not @part.is_die_too_narrow()
+  @problems.is_empty()
+    and @collision is none
+    and not @part.is_die_too_narrow()
+    and not @lacks_order()
 }
+
+fn Plan.lacks_order(self) -> Bool { @ordering is some(:stuck(_, _) | :too_many_bends) }
 
 pub fn Plan.verdict(self) -> Str {
   claim result == if can_be_cut(@part) { "READY TO CUT" } else { "DO NOT CUT" }
@@ -107,6 +127,7 @@ pub fn Plan.is_flagged(self, place: Place) -> Bool {
 }
 
 fn Plan.is_stopped_by_brake(self, index: Size) -> Bool {
+  if @ordering is some(:stuck(next, _)) { return index == next }
   bend = @part.bends.get(index) else return false
   @part.brake.is_too_narrow_for(bend, @part.material.thickness)
 }
@@ -135,7 +156,16 @@ pub fn Plan.reasons(self) -> List<Text> {
 }
 
 fn Plan.brake_reason(self) -> Text? {
-  if not @part.is_die_too_narrow() { return none }
+  match @ordering {
+    none => if @part.is_die_too_narrow() { @describe_narrow_die() } else { none }
+    some(:found(_)) => none
+    some(:stuck(next, failure)) => "No order of bends works: bend {next + 1} {failure.phrase}."
+    some(:too_many_bends) =>
+      "There are too many bends to find an order. The limit is {order.max_bends}."
+  }
+}
+
+fn Plan.describe_narrow_die(self) -> Text {
   least = @part.bends.map(bend => brake.least_opening(bend, @part.material.thickness)).max()
     else panic("one of the bends doesn't fit")
   "The die is too narrow. It needs {@part.unit.show_minimum(least)} {@part.unit.symbol}."

@@ -1,5 +1,6 @@
 import ./bend { Bend }
 import ./length { Dimension }
+import ./samples { bent }
 
 fn reasons(part: Part) -> List<Text> { Plan.new(part).reasons() }
 
@@ -86,4 +87,30 @@ test "a narrow die is the last reason, even if the part can't be folded" {
 
 test "the brake doesn't matter to a part with no bends" {
   expect Plan.new(with_die(Part.new(1, []), each(1, 500))).is_ready()
+}
+
+test "a part that no order can make isn't ready, and the bend that's named is flagged" {
+  (part, number, failure) = each(
+    (with_die(Part.new(50, [(Bend { radius: 28.5 }, 30)]), 60), 1, "can't span the die"),
+    (bent([100, 10, 100]), 2, "can't span the die"),
+    (bent([100, 40, 31.5]), 2, "hits the punch"),
+    (bent([50, 20, 80, 80], [180, -180, 180]), 1, "hits the die"),
+    (bent([50, 20, 60, 20, 150], [135, -90, -180, 180]), 3, "folds the part into itself"),
+  )
+  expect reasons(part) == ["No order of bends works: bend {number} {failure}."]
+  expect Plan.new(part).verdict() == "DO NOT CUT" and flagged_bends(part) == [number]
+  expect Plan.new(with_die(part, 0)).is_ready()
+}
+
+test "a part with a die can have ten bends, and no more" {
+  expect Plan.new(samples.stairs(10)).is_ready()
+  expect reasons(samples.stairs(11))
+    == ["There are too many bends to find an order. The limit is 10."]
+  expect not Plan.new(samples.stairs(11)).is_ready()
+    and flagged_bends(samples.stairs(11)).is_empty()
+}
+
+test "no order is sought for a part that's held back already" {
+  part = each(bent([100, 9, 100]), bent([50, 30, 30, 50]), with_die(samples.stairs(11), 8))
+  expect Plan.new(part).ordering is none and reasons(part).size == 1
 }

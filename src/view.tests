@@ -6,8 +6,10 @@ import ./brake { Brake, PunchThickness }
 import ./crossing
 import ./handbook { is_rounding_of }
 import ./length { Dimension }
+import ./order
 import ./part { OutsideLength, Part }
 import ./profile
+import ./samples
 
 const up = "\x1b[A"
 const down = "\x1b[B"
@@ -406,7 +408,16 @@ fn check_table_screen(screen: Str, app: App) {
   crossed = if collision is some(pair) { [pair.first, pair.second] } else { List<profile.Place>() }
   first_short = List.filled_by(part.sections.size, i => is_too_short(part, i)).find(true)
 
-  is_ready = collision is none and first_short is none
+  (die, thickness) = (part.brake.die_opening, part.material.thickness)
+  misfits = part.bends.map(turn => 0 < die < max(thickness * 6, (turn.radius + thickness) * 2))
+  is_sound = collision is none and first_short is none
+  ordering: order.Outcome? = if is_sound and not misfits.has(true) and die > 0 {
+    order.find(part)
+  } else {
+    none
+  }
+
+  is_ready = is_sound and (die == 0 or ordering is some(:found(_)))
   expect screen.contains("READY TO CUT") == is_ready and screen.contains("DO NOT CUT") != is_ready
   total = screen.cut_text("Flat length ").1?.words().first()
   expect (total is not none) == can_fold
@@ -417,6 +428,9 @@ fn check_table_screen(screen: Str, app: App) {
   if app.warning.is_empty() {
     expect screen.contains("The profile crosses itself") == (collision is not none)
     if collision is none and first_short is some(i) { expect screen.contains("\nSection {i + 1} ") }
+    expect screen.contains("The die is too narrow.") == (is_sound and misfits.has(true))
+    expect screen.contains("There are too many bends") == (ordering == :too_many_bends)
+    expect screen.contains("No order of bends works") == (ordering is some(:stuck(_, _)))
   }
 
   expect says_where_lengths_end(screen) == part.bends.any(turn => turn.angle > 90)
@@ -426,7 +440,11 @@ fn check_table_screen(screen: Str, app: App) {
   expect top <= app.row < top + rows.size and rows.size >= min(part.sections.size, 15)
   for offset, row in rows {
     i = top + offset
-    is_flagged = is_too_short(part, i) or crossed.has(:section(i)) or crossed.has(:bend(i))
+    is_flagged = is_too_short(part, i)
+      or crossed.has(:section(i))
+      or crossed.has(:bend(i))
+      or misfits.get(i) == true
+      or (ordering is some(:stuck(named, _)) and named == i)
     expect row[0] == if is_flagged { "!{i + 1}" } else { "{i + 1}" }
     expect row[1] == part.unit.show_entered(part.sections[i])
     expect row.size == if i < part.bends.size { 6 } else { 2 }
@@ -477,6 +495,13 @@ type BendCount = Int where 0 <= it <= 24
 test "the flags and marks are right in every row of any part" (seed: u64, count: BendCount) {
   var rng = random.new(seed)
   press_any_keys(handbook.draw_part(edit rng, count), rng.bytes(12))
+}
+
+type BrakeCount = Int where 0 <= it <= 11
+
+test "the flags and marks are right with a die too" (seed: u64, count: BrakeCount) {
+  var rng = random.new(seed)
+  press_any_keys(samples.draw(edit rng, count), rng.bytes(6))
 }
 
 // A mode that's added has to be given a row here, and so gets the test below.
