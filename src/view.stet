@@ -79,7 +79,11 @@ fn setting(key: Str, text: Str) {
 
 // This is on every screen, and never scrolls.
 fn status(app: App) {
-  verdict(app.plan)
+  ui.row(gap: 2, () => {
+    verdict(app.plan)
+    if app.mode is not :reading_list { brake_status(app.plan) }
+  })
+
   if app.mode is not :reading_list { message(app) }
   if app.save_error is some(reason) {
     ui.label("Not saved: {reason}", style: Style { color: :yellow, bold: true })
@@ -89,12 +93,19 @@ fn status(app: App) {
 fn verdict(plan: Plan) {
   unit = plan.part.unit
   color: tui.Color = if plan.is_ready() { :green } else { :red }
-  ui.row(gap: 2, () => {
-    ui.label(" {plan.verdict()} ", style: Style { color, bold: true, reverse: true })
-    if plan.blank is some(cut) {
-      ui.label("Flat length {unit.show(cut.length)} {unit.symbol}", style: Style { bold: true })
-    }
-  })
+  ui.label(" {plan.verdict()} ", style: Style { color, bold: true, reverse: true })
+  if plan.blank is some(cut) {
+    ui.label("Flat length {unit.show(cut.length)} {unit.symbol}", style: Style { bold: true })
+  }
+}
+
+// The longest order just fits in 80 columns, after the verdict and the longest flat length.
+fn brake_status(plan: Plan) {
+  if not plan.part.brake.has_die() {
+    ui.label("brake not checked", style: Style { color: :yellow })
+  } else if plan.ordering is some(:found(bends)) {
+    ui.label("Order: {bends.map(i => "{i + 1}").join(", ")}")
+  }
 }
 
 // One line, for a warning or else the first of the part's problems, or else a hint.

@@ -9,7 +9,7 @@ import ./length { Dimension }
 import ./order
 import ./part { OutsideLength, Part }
 import ./profile
-import ./samples
+import ./samples { bent }
 
 const up = "\x1b[A"
 const down = "\x1b[B"
@@ -191,6 +191,46 @@ test "saying where lengths end hides no reason or refusal" {
   expect says_where_lengths_end(refused) and shows(refused, "DO NOT CUT")
   expect shows(refused, "That length has to be more than 0.")
   expect shows(refused, "Outside length of section 2 (mm): 0")
+}
+
+test "the brake isn't checked until there's a die, or once that's undone" {
+  expect shows(screen_after(""), "READY TO CUT Flat length 77.39 mm brake not checked")
+  expect shows(screen_after("d9\r"), "READY TO CUT Flat length 77.39 mm Order: 1")
+
+  narrow = screen_after("d9\rd8.999\r")
+  expect shows(narrow, "DO NOT CUT Flat length 77.39 mm") and shows(narrow, "!1 50")
+  expect shows(narrow, "The die is too narrow. It needs 9.00 mm.")
+  expect screen_after("d9\rd8.999\ruum") == screen_after("m")
+}
+
+test "eleven bends are ready again without a die" {
+  ten = run_keys("", samples.stairs(10)).1.text()
+  expect shows(ten, "READY TO CUT Flat length 303.93 mm Order: 1, 3, 7, 2, 4, 6, 10, 8, 5, 9")
+
+  eleven = run_keys("", samples.stairs(11)).1.text()
+  expect shows(eleven, "There are too many bends to find an order. The limit is 10.")
+  expect shows(run_keys("d0\r", samples.stairs(11)).1.text(), "READY TO CUT Flat length 331.32 mm")
+}
+
+test "the brake and the order hide no advice, refusal or failed save" {
+  var app = App.new(bent([30, 12, 50], [90, -135])), session = ui.Session.new((80, 24), theme)
+  app.save_error = "the disk is full"
+  session.send_keys("p0.5\r")
+  screen = render(edit session, edit app).text()
+
+  expect shows(screen, "d Die 12 mm p Punch 10 mm") and says_where_lengths_end(screen)
+  expect shows(screen, "READY TO CUT Flat length 88.48 mm Order: 2, 1")
+  expect shows(screen, "A punch has to be at least 1 mm thick.")
+  expect shows(screen, "Not saved: the disk is full")
+  expect shows(screen, "Thickness of the punch (mm): 0.5")
+}
+
+test "the longest order fits beside the longest flat length" {
+  longest = bent(List.filled(11, OutsideLength(100_000)), List.filled(10, 1))
+  expect shows(
+    run_keys("", longest).1.text(),
+    "READY TO CUT Flat length 1099999.85 mm Order: 1, 2, 3, 4, 5, 6, 7, 8, 9, 10",
+  )
 }
 
 // The bracket's own bend, made in a strip that was 77.2 long.
@@ -431,6 +471,14 @@ fn check_table_screen(screen: Str, app: App) {
     expect screen.contains("The die is too narrow.") == (is_sound and misfits.has(true))
     expect screen.contains("There are too many bends") == (ordering == :too_many_bends)
     expect screen.contains("No order of bends works") == (ordering is some(:stuck(_, _)))
+  }
+
+  expect screen.contains("brake not checked") == (die == 0)
+  shown_order = screen.cut_text("Order: ").1?.cut('\n').0
+  if ordering is some(:found(bends)) and not bends.is_empty() {
+    expect shown_order == bends.map(i => "{i + 1}").join(", ")
+  } else {
+    expect shown_order is none
   }
 
   expect says_where_lengths_end(screen) == part.bends.any(turn => turn.angle > 90)
