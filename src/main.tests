@@ -136,3 +136,19 @@ test "--list gives a figure for each bend of over 90° and at most 170°" {
     "enter them.\nBend 2: take 2.20 mm off each side.\nBend 3: take 31.29 mm off each side.\n\n"
   )
 }
+
+test "--list exits with 3 if no order works, and has the marks but no steps" {
+  run_as_written()
+  Env.arguments = ["--list", "part.json"]
+  Fs.files["part.json"] =
+    copy `{"brake":{"die_opening":20},"sections":[50,14.14],"bends":[{}]}`.bytes
+  expect main() == 3 and not Stdout.out.contains("Step")
+  expect Stdout.out.starts_with(
+    "DO NOT CUT\n- No order of bends works: bend 1 can't span the die.\n"
+  )
+  expect Stdout.out.contains("Flat length: 61.53 mm") and Stdout.out.contains("48.70")
+
+  Fs.files["part.json"] =
+    copy `{"brake":{"die_opening":20},"sections":[50,14.15],"bends":[{}]}`.bytes
+  expect main() == 0 and Stdout.out.contains("Step 1: bend 1, marked face up.\n")
+}

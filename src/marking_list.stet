@@ -1,9 +1,10 @@
 // The list that a member takes to the shear and the brake.
 import unicode
-import ./bend
+import ./bend { Bend }
 import ./flat { Flat }
 import ./part { Part }
 import ./plan { Plan }
+import ./step
 
 const mark_headings: List<Text> = ["Bend", "Centerline", "Way", "Angle", "Inside radius"]
 
@@ -59,6 +60,7 @@ pub fn text(plan: Plan) -> Text {
   list.add("\nMeasure every centerline from the reference edge, where section 1 starts.\n")
   list.add("Mark them all on one face. Up folds toward that face.\n\n")
   list.add(tabulate(mark_headings, marks(part, blank)))
+  list.add(brake_steps(plan))
   list.add("\nThe flat length is the straights plus the allowances, before rounding.\n\n")
   list + tabulate(["Section", "Outside", "Straight", "Bend allowance"], portions(part, blank))
 }
@@ -96,6 +98,28 @@ fn marks(part: Part, blank: Flat) -> List<List<Text>> {
     radius = part.unit.show_entered(next.radius)
     ["{i + 1}", centerline, "{next.direction}", bend.angle_text(next.angle), radius]
   })
+}
+
+// Only a part that's ready has steps.
+fn brake_steps(plan: Plan) -> Text {
+  (brake, unit) = (plan.part.brake, plan.part.unit)
+  if not brake.has_die() { return "" }
+
+  var lines = "\nDie: {unit.show_entered(brake.die_opening)} {unit.symbol}\n"
+  lines.add("Punch: {unit.show_entered(brake.punch_thickness)} {unit.symbol}\n")
+  some(:found(bends)) = plan.ordering else return lines
+  for i, index in bends { lines.add(step_line(i, index, plan.part.bends[index])) }
+  lines
+}
+
+fn step_line(position: Size, index: Size, turn: Bend) -> Text {
+  closing = if turn.angle > step.max_stroke {
+    " Bend to {bend.angle_text(step.max_stroke)}, then close."
+  } else {
+    ""
+  }
+
+  "Step {position + 1}: bend {index + 1}, marked face {turn.direction}.{closing}\n"
 }
 
 fn portions(part: Part, blank: Flat) -> List<List<Text>> {

@@ -1,7 +1,7 @@
 import random
-import ./bend { Bend }
 import ./handbook { is_rounding_of }
 import ./length { Unit }
+import ./samples { bent, hemmed }
 
 test "a Z" {
   z = Part.new(50, [(Bend {}, 30), (Bend { angle: 45, direction: :down, radius: 3 }, 20)])
@@ -93,6 +93,46 @@ test "a part that can't be folded gets no advice" {
     - Section 2 is too short for the tooling, which needs 10.00 mm.
 
     """
+}
+
+test "the die, the punch and the steps come after the marks" {
+  hat = bent([20, 30, 60, 30, 20], [90, -90, -90, 90])
+  expect text(Plan.new(hat)).contains("""
+       4      130.88    up    90°            1.5
+
+    Die: 12 mm
+    Punch: 10 mm
+    Step 1: bend 1, marked face up.
+    Step 2: bend 4, marked face up.
+    Step 3: bend 2, marked face down.
+    Step 4: bend 3, marked face down.
+
+    The flat length is
+    """)
+}
+
+fn steps_for(part: Part) -> List<Text> {
+  text(Plan.new(part)).lines().filter(line => line.starts_with("Step ")).map(line => Text(line))
+}
+
+test "only a step of over 135° says to close" {
+  expect steps_for(bent([50, 30], die: 9)) == ["Step 1: bend 1, marked face up."]
+  expect steps_for(bent([30, 12, 50], [90, -135]))
+    == ["Step 1: bend 2, marked face down.", "Step 2: bend 1, marked face up."]
+
+  var part = hemmed(12, :up, die: 9)
+  part.set_bend(0, Bend { ..part.bends[0], angle: each(135.001, 180) })
+  expect steps_for(part) == [
+    "Step 1: bend 1, marked face up. Bend to 135°, then close.",
+    "Step 2: bend 2, marked face up.",
+  ]
+}
+
+test "a part that isn't ready has its die and punch, in its own unit, and no steps" {
+  var part = bent([100, each(9, 10), 100], die: 12.7)
+  part.unit = :inches
+  expect text(Plan.new(part)).contains("\nDie: 0.5 in\nPunch: 0.3937 in\n\n")
+  expect steps_for(part).is_empty()
 }
 
 // Returns the words of each line under these headings, down to the next blank line.
