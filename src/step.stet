@@ -63,7 +63,7 @@ fn spans_die(part: Part, index: Size, unmade: [Size]) -> Bool {
     (F64(part.brake.die_opening) / 2.0 - outside_radius * half_angle.sin()) / half_angle.cos()
 
   // The flat metal runs back to section `first`, and on to section `last`.
-  var first = index, last = index + 1
+  var first: Size = index, last: Size = index + 1
   while first > 0 and unmade.has(first - 1) { first -= 1 }
   while unmade.has(last) { last += 1 }
 

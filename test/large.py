@@ -4,6 +4,7 @@ import json
 import math
 import os
 import random
+import resource
 import subprocess
 
 THICKNESS = 2
@@ -11,10 +12,11 @@ K_FACTOR = 0.4
 ADVICE = "Lengths beside bends over 90° end at the far side of the curve,"
 
 
-def marking_list(sections, bends):
+def marking_list(sections, bends, die=0):
     material = {"thickness": THICKNESS, "k_factor": K_FACTOR}
+    brake = {"die_opening": die}
     with open("part.json", "w") as file:
-        json.dump({"material": material, "sections": sections, "bends": bends}, file)
+        json.dump({"material": material, "brake": brake, "sections": sections, "bends": bends}, file)
     command = [os.environ["PROGRAM"], "--list", "part.json"]
     return subprocess.run(command, capture_output=True, text=True, timeout=120)
 
@@ -29,9 +31,9 @@ def check_advice(lines, bends):
         assert words[1] == f"{number}:" and abs(float(words[3]) - gap) < 0.00501
 
 
-def check(sections, bends, is_ready):
+def check(sections, bends, is_ready, die=0):
     """Goes by bend deductions, where the program adds up straights and allowances."""
-    run = marking_list(sections, bends)
+    run = marking_list(sections, bends, die)
     assert run.returncode == (0 if is_ready else 3), run.stderr + run.stdout[:200]
     lines = run.stdout.splitlines()
     assert lines[0] == ("READY TO CUT" if is_ready else "DO NOT CUT")
@@ -49,6 +51,7 @@ def check(sections, bends, is_ready):
 
     [flat] = [float(line.split()[2]) for line in lines if line.startswith("Flat length:")]
     assert abs(flat - (reached + sections[-1])) < 0.00501
+    return lines
 
 
 def zigzag(angles, radius):
@@ -70,3 +73,15 @@ check([100_000] * 2001, zigzag([180] * 1000, radius=0), is_ready=True)
 # Only the last few sections of this one cross.
 loop = [{"angle": 90, "direction": "up", "radius": 1.5}] * 3
 check([50] * 2001 + [20, 20, 50], zigzag([10] * 1000, radius=1.5) + loop, is_ready=False)
+
+# However many bends there are, a die changes no mark.
+lines = check([50] * 2001, corrugated, is_ready=False, die=12)
+assert lines[1] == "- There are too many bends to find an order. The limit is 10."
+
+# Every order of these works, so the search has the most to try. A key that changes the part waits
+# for it, which should take under a tenth of the second that's allowed here for a slow machine.
+before = resource.getrusage(resource.RUSAGE_CHILDREN).ru_utime
+lines = check([100] * 11, zigzag([10] * 5, radius=1.5), is_ready=True, die=12)
+assert resource.getrusage(resource.RUSAGE_CHILDREN).ru_utime - before < 1
+steps = [line.split()[3] for line in lines if line.startswith("Step ")]
+assert "".join(steps) == "1,3,5,7,9,2,4,6,8,10,"
