@@ -1,9 +1,11 @@
 // Finds the order in which to make a part's bends. A run is some of them, made one after another.
+part proofs/order
+
 import ./bend { Bend, Direction }
 import ./part { Part }
 import ./step { Failure }
 
-// The search takes twice as long for each bend that's added.
+// The search takes over twice as long for each bend that's added.
 pub const max_bends = 10
 
 // Bends are given by their indexes in the part.
@@ -13,23 +15,84 @@ pub type Outcome = found(List<Size>) | stuck(next: Size, Failure) | too_many_ben
 // It's empty if the step fails. Many runs lead to the same step, and this has it tried only once.
 type Known = Map<(Size, List<Size>), List<Size>>
 
+// Whether each bend in `run` is still to be made when its turn comes, and none of its steps fails.
+pub spec fn works(part: Part, unmade: [Size], run: [Size]) -> Bool {
+  claim if result { run.size <= unmade.size and run.all_distinct(i => i) }
+  claim if result {
+    every i in run { unmade.has(i) and run.count_of(i) == 1 }
+  }
+
+  first = run.first() else return true
+  rest = unmade.filter(i => i != first)
+  unmade.has(first) and step.failure(part, first, rest) is none and works(part, rest, run[1..])
+}
+
+// Whether `run` has every bend exactly once, and none of its steps fails.
+pub spec fn is_order(part: Part, run: [Size]) -> Bool {
+  works(part, all_bends(part), run) and every i in 0..part.bends.size { run.count_of(i) == 1 }
+}
+
+// How often a run's direction changes, after a step that bent it `previous`.
+pub spec fn changes(bends: [Bend], previous: Direction?, run: [Size]) -> Int {
+  first = run.first() else return 0
+  next = bends.get(first) else return 0
+  later = changes(bends, next.direction, run[1..])
+  if previous is none or previous == next.direction { later } else { later + 1 }
+}
+
 pub fn find(part: Part) -> Outcome {
+  claim (result is :too_many_bends) == (part.bends.size > 10)
+  claim if result is :found(run) { is_order(part, run) }
+
+  // It's stuck only if no order works, and no order turns the sheet over less than the one found.
+  claim if result is :stuck(next, _) {
+    next < part.bends.size and every other: List<Size> { not is_order(part, other) }
+  }
+
+  claim if result is :found(run) {
+    every other: List<Size> {
+      if is_order(part, other) {
+        changes(part.bends, none, run) <= changes(part.bends, none, other)
+      }
+    }
+  }
+
   if part.bends.size > max_bends { return :too_many_bends }
 
-  bends = List.filled_by(part.bends.size, i => Size(i))
+  bends = all_bends(part)
   var known: Known = Map()
   run = best_run(part, bends, none, edit known)
+  proof is_order_if_full(part, run)
+  prove every other: List<Size> {
+    if is_order(part, other) { other.size == bends.size }
+  } by {
+    is_order_if_full(part, other)
+  }
+
   left = bends.filter(i => not run.has(i))
   next = left.first() else return :found(run)
   :stuck(next, step.failure(part, next, left[1..]) else panic("no run is longer"))
+}
+
+fn all_bends(part: Part) -> List<Size> {
+  claim result.size == part.bends.size and every i in 0..result.size { result[i] == i }
+
+  List.filled_by(part.bends.size, i => Size(i))
 }
 
 // Returns the longest run of the bends in `unmade` that works. If several make them all, it's the
 // one that turns the sheet over least, after a step that bent it `previous`. Any tie goes to the
 // lowest bends.
 fn best_run(part: Part, unmade: [Size], previous: Direction?, edit known: Known) -> List<Size> {
+  proved require is_right(known, part)
+  claim is_right(known, part)
+  claim is_best(part, unmade, previous, result)
+
   var best = List<Size>()
-  for first in unmade {
+  for at, first in unmade {
+    invariant is_right(known, part) and works(part, unmade, best)
+    invariant beats_all(part, unmade, previous, best, unmade[..at])
+
     rest = unmade.filter(i => i != first)
     key = (first, rest)
     if not known.has(key) {
@@ -38,10 +101,12 @@ fn best_run(part: Part, unmade: [Size], previous: Direction?, edit known: Known)
         run = [first] + best_run(part, rest, part.bends[first].direction, edit known)
       }
 
+      prove is_best_from(part, first, rest, run)
       known[key] = run
     }
 
     run = known[key]
+    proof best_from_step(part, unmade, previous, first, run)
     is_better = run.size > best.size
       or (run.size == unmade.size
         and turnovers(part.bends, previous, run) < turnovers(part.bends, previous, best))
@@ -51,8 +116,9 @@ fn best_run(part: Part, unmade: [Size], previous: Direction?, edit known: Known)
   best
 }
 
-// How often a run turns the sheet over, after a step that bent it `previous`.
 fn turnovers(bends: [Bend], previous: Direction?, run: [Size]) -> Int {
+  claim result == changes(bends, previous, run)
+
   direction = bends[run.first() else return 0].direction
   turnovers(bends, direction, run[1..]) + if previous == direction.opposite() { 1 } else { 0 }
 }

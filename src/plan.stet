@@ -32,6 +32,10 @@ pub type Plan {
   claim @collision == if @blank is none { none } else { crossing.find(@part) }
   claim @ordering
     == if is_otherwise_ready(@part) and @part.needs_order() { order.find(@part) } else { none }
+  claim if @ordering is some(:found(run)) { order.is_order(@part, run) }
+  claim if @ordering is some(:stuck(_, _)) {
+    every run: List<Size> { not order.is_order(@part, run) }
+  }
 
 spec fn has_problem(part: Part, problem: Problem) -> Bool {
   match problem {
@@ -84,6 +88,10 @@ pub fn Plan.is_ready(self) -> Bool {
   claim if result { @blank is not none and crossing.find(@part) is none }
   claim if result and @part.bends.size > 0 {
     every outside in @part.sections { outside >= @part.shortest_section }
+  }
+
+  claim if result and @part.brake.die_opening > 0 and @part.bends.size > 0 {
+    @ordering is some(:found(run)) and order.is_order(@part, run)
   }
 
   // Nothing is held back without a reason.
@@ -156,6 +164,9 @@ pub fn Plan.reasons(self) -> List<Text> {
 }
 
 fn Plan.brake_reason(self) -> Text? {
+  claim (result is some(reason) and reason.starts_with("No order"))
+    == (@ordering is some(:stuck(_, _)))
+
   match @ordering {
     none => if @part.is_die_too_narrow() { @describe_narrow_die() } else { none }
     some(:found(_)) => none
@@ -166,6 +177,8 @@ fn Plan.brake_reason(self) -> Text? {
 }
 
 fn Plan.describe_narrow_die(self) -> Text {
+  claim result.starts_with("The die is too narrow.")
+
   least = @part.bends.map(bend => brake.least_opening(bend, @part.material.thickness)).max()
     else panic("one of the bends doesn't fit")
   "The die is too narrow. It needs {@part.unit.show_minimum(least)} {@part.unit.symbol}."
