@@ -63,3 +63,16 @@ pub spec fn is_blank_for(flat: Flat, part: Part) -> Bool {
       flat.allowances[i] == bend.allowance(part.bends[i], part.material)
     })
 }
+
+// The brake never changes a flat length or a centerline.
+pub proof fn brake_is_ignored(a: Part, b: Part, a_blank: Flat, b_blank: Flat) {
+  require a.has_rows_of(b), a.material == b.material
+  claim every i in 0..a.sections.size { straight(a, i) == straight(b, i) }
+  claim if is_blank_for(a_blank, a) and is_blank_for(b_blank, b) {
+    a_blank.length == b_blank.length and a_blank.centerlines == b_blank.centerlines
+  }
+
+  if is_blank_for(a_blank, a) and is_blank_for(b_blank, b) {
+    prove a_blank.straights == b_blank.straights and a_blank.allowances == b_blank.allowances
+  }
+}

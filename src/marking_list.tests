@@ -198,3 +198,29 @@ test "every line that's printed agrees with the handbook" (
     }
   }
 }
+
+type BrakeCount = Int where 0 <= it <= 6
+
+test "a die adds its own lines below the flat length, and changes no other" (
+  seed: u64,
+  count: BrakeCount,
+) {
+  var rng = random.new(seed)
+  var part = samples.draw(edit rng, count)
+  plan = Plan.new(part)
+  var added = "\nDie: {part.unit.show_entered(part.brake.die_opening)} mm\nPunch: {part.unit.show_entered(part.brake.punch_thickness)} mm\n"
+  if plan.ordering is some(:found(bends)) {
+    for i, index in bends {
+      added.add("Step {i + 1}: bend {index + 1}, marked face {part.bends[index].direction}.")
+      added.add(if part.bends[index].angle > 135 { " Bend to 135°, then close.\n" } else { "\n" })
+    }
+  }
+
+  list = text(plan)
+  expect list.contains(added) == (count > 0)
+  expect list.count("Step ") == if plan.is_ready() { count } else { 0 }
+
+  part.brake.die_opening = 0
+  expect list.replace(added, "").cut_text("Flat length").1
+    == text(Plan.new(part)).cut_text("Flat length").1
+}

@@ -135,6 +135,11 @@ pub fn Plan.is_flagged(self, place: Place) -> Bool {
 }
 
 fn Plan.is_stopped_by_brake(self, index: Size) -> Bool {
+  claim result
+    == ((@ordering is some(:stuck(named, _)) and named == index)
+      or (index < @part.bends.size
+        and @part.brake.is_too_narrow_for(@part.bends[index], @part.material.thickness)))
+
   if @ordering is some(:stuck(next, _)) { return index == next }
   bend = @part.bends.get(index) else return false
   @part.brake.is_too_narrow_for(bend, @part.material.thickness)

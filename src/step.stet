@@ -33,6 +33,9 @@ type Vee { center: Point, up: Point, side: Point, inside_radius: F64, outside_ra
 // Returns the first thing that goes wrong in making bend `index`, if the bends in `unmade` are left
 // for later and all the others have been made.
 pub fn failure(part: Part, index: Size, unmade: [Size]) -> Failure? {
+  // No step that passes leaves the part crossing itself, even if it's closed after the stroke.
+  claim if result is none { crossing.find(part, unmade) is none }
+
   // A setback is the same at any angle from 90° up, so this keeps the straights as they are.
   var stroke = part
   stroke.set_bend(index, Bend {
