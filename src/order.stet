@@ -66,7 +66,7 @@ pub fn find(part: Part) -> Outcome {
   prove every other: List<Size> {
     if is_order(part, other) { other.size == bends.size }
   } by {
-    is_order_if_full(part, other)
+    is_order_if_full(part, other)  // So if the longest run falls short, there's no order.
   }
 
   left = bends.filter(i => not run.has(i))

@@ -49,10 +49,7 @@ proof fn best_from_step(
 proof fn is_order_if_full(part: Part, run: [Size]) {
   claim is_order(part, run) == (works(part, all_bends(part), run) and run.size == part.bends.size)
 
-  if works(part, all_bends(part), run) {
-    prove run.all_distinct(i => i)
-    pigeonhole_in_range(run, i => i, 0, part.bends.size)
-  }
+  if works(part, all_bends(part), run) { pigeonhole_in_range(run, i => i, 0, part.bends.size) }
 
   if is_order(part, run) { pigeonhole(all_bends(part), i => i, run) }
 }
