@@ -1,5 +1,4 @@
 // One step at the brake, which makes one bend.
-import arrays
 import vectors { vec2 }
 import ./bend { Angle, Bend }
 import ./crossing { Hull }
@@ -111,10 +110,8 @@ fn Vee.is_entered(self, tool: Tool, width: F64, hull: Hull) -> Bool {
 
   // The tool's left half is its right half in a mirror.
   for right in [@up.perpendicular(), -@up.perpendicular()] {
-    corners = arrays.map(
-      hull.corners,
-      corner => vec2((corner - @center).dot(right), (corner - @center).dot(@up)),
-    )
+    corners =
+      hull.corners.map(corner => vec2((corner - @center).dot(right), (corner - @center).dot(@up)))
     for i, a in corners {
       for b in corners[..i] {
         if clip(a, b, reach) is some((start, end)) and @is_past_face(tool, start, end) {
