@@ -1,7 +1,7 @@
 # Notes
 
 ## Open questions about the spec
-- Should the die have shoulders? It's taken to end at its opening, as the ticket says, but a real one is wider. So a flange that hangs down just outside the opening passes, and could still land on the die.
+- Which order is wanted if the bends to be closed can't all come first? The ticket doesn't say, and it happens: a 45 mm hem down, 50 mm from a wall up, would hit the die when the wall is bent. By rule 10 such a part is still ready, so it gets the order that comes nearest, by the count of waits below. That may mean setting up for closing twice where another order would do it once, later on.
 
 ## Rules that must always hold
 1. The length I'm told to cut is the straight portions plus the bend allowances. Only what's shown to me is rounded.
@@ -15,6 +15,7 @@
 9. With a die set, a ready part's order has every bend exactly once, and none of its steps fails.
 10. I'm told that no order works only when none does.
 11. The brake never changes a flat length or a centerline.
+12. The table's screen and the list give the same order.
 
 ## Other rules
 - A length is at most 100 m, and a sheet is at least 0.01 mm thick. An angle is over 0° and at most 180°, and a K-factor is from 0 to 1. With no die, there's no limit on the number of bends.
@@ -44,9 +45,10 @@
 - A die of 0 is no die, and a punch is at least 1 mm thick. New parts and older files have no die and a 10 mm punch. With no die, the table's screen says "brake not checked". Test bends and parts without bends ignore the brake.
 - A bend fits a die of at least 6T and 2(R+T). Those that don't are flagged, even in a part that can't be folded. They share one reason, which comes last and gives the least opening that fits all.
 - A step makes one bend, with the marked face up for an up bend and down for a down bend. Earlier steps' bends are folded, and the rest lie flat, each as long as its allowance.
-- At the stroke's end the bend is a V, rounded by its radius, whose sides rise equally and are carried on without end. The punch fills all that's above its inside face, out to half the punch's thickness. The die fills all that's below its outside face, out to half the opening.
+- At the stroke's end the bend is a V, rounded by its radius, whose sides rise equally and are carried on without end. The punch fills all that's above its inside face, out to half the punch's thickness. The die fills all that's below its outside face, out to half the opening. It has no shoulders, since its body differs from brake to brake.
 - A step fails for the first of these: it can't span the die, it hits the punch, it hits the die, or it folds the part into itself. For the first three, a bend of over 135° counts as 135°, with the same radius and straights.
 - To span the die, the flat metal on each side, up to the blank's edge or a folded bend, has to be at least (opening/2 − (R+T) × sin(angle/2)) / cos(angle/2). Metal may touch the punch and the die as it may touch itself, but that 0.001 mm isn't taken off the span.
-- An order is sought only for a part that's otherwise ready, and such a part is DO NOT CUT if it has a die and over 10 bends. Of the orders that work, it's the one that turns the sheet over least often, and then the one with the lowest first bend, second bend and so on.
+- An order is sought only for a part that's otherwise ready, and such a part is DO NOT CUT if it has a die and over 10 bends.
+- A bend of over 135° has to be closed, and it waits once for each bend of at most 135° that's made before it. Of the orders that work, the one with the fewest waits in all is chosen, so the bends to be closed all come first whenever they can. After that it's the one that turns the sheet over least often, over the whole order, and then the one with the lowest first bend, second bend and so on.
 - If no order works, the reason names and flags the lowest bend that's left after the longest run of steps that works, with its failure as the next step. Runs of one length go by lowest bends alone.
 - With a die set, the list gives the die and the punch after its marks, even under DO NOT CUT. Only a ready part has steps, or an order on the table's screen.
