@@ -113,7 +113,7 @@ fn brake_steps(plan: Plan) -> Text {
 }
 
 fn step_line(position: Size, index: Size, turn: Bend) -> Text {
-  closing = if turn.angle > step.max_stroke {
+  closing = if step.needs_closing(turn) {
     " Bend to {bend.angle_text(step.max_stroke)}, then close."
   } else {
     ""

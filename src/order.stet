@@ -40,20 +40,36 @@ pub spec fn changes(bends: [Bend], previous: Direction?, run: [Size]) -> Int {
   if previous is none or previous == next.direction { later } else { later + 1 }
 }
 
+spec fn is_sharp(bends: [Bend], index: Size) -> Bool {
+  index < bends.size and bends[index].angle > 135
+}
+
+// How many pairs of a run's bends have one that isn't sharp before one that is.
+spec fn misplaced(bends: [Bend], run: [Size]) -> Int {
+  first = run.first() else return 0
+  later = misplaced(bends, run[1..])
+  if is_sharp(bends, first) { later } else { later + run[1..].count(i => is_sharp(bends, i)) }
+}
+
+// Closing first counts for more than turning the sheet over less.
+spec fn is_as_good(bends: [Bend], previous: Direction?, run: [Size], other: [Size]) -> Bool {
+  misplaced(bends, run) < misplaced(bends, other)
+    or (misplaced(bends, run) == misplaced(bends, other)
+      and changes(bends, previous, run) <= changes(bends, previous, other))
+}
+
 pub fn find(part: Part) -> Outcome {
   claim (result is :too_many_bends) == (part.bends.size > 10)
   claim if result is :found(run) { is_order(part, run) }
 
-  // It's stuck only if no order works, and no order turns the sheet over less than the one found.
+  // It's stuck only if no order works, and no order is better than the one found.
   claim if result is :stuck(next, _) {
     next < part.bends.size and every other: List<Size> { not is_order(part, other) }
   }
 
   claim if result is :found(run) {
     every other: List<Size> {
-      if is_order(part, other) {
-        changes(part.bends, none, run) <= changes(part.bends, none, other)
-      }
+      if is_order(part, other) { is_as_good(part.bends, none, run, other) }
     }
   }
 
@@ -81,8 +97,7 @@ fn all_bends(part: Part) -> List<Size> {
 }
 
 // Returns the longest run of the bends in `unmade` that works. If several make them all, it's the
-// one that turns the sheet over least, after a step that bent it `previous`. Any tie goes to the
-// lowest bends.
+// one that costs least, after a step that bent it `previous`. Any tie goes to the lowest bends.
 fn best_run(part: Part, unmade: [Size], previous: Direction?, edit known: Known) -> List<Size> {
   proved require is_right(known, part)
   claim is_right(known, part)
@@ -109,11 +124,26 @@ fn best_run(part: Part, unmade: [Size], previous: Direction?, edit known: Known)
     proof best_from_step(part, unmade, previous, first, run)
     is_better = run.size > best.size
       or (run.size == unmade.size
-        and turnovers(part.bends, previous, run) < turnovers(part.bends, previous, best))
+        and cost(part.bends, previous, run) < cost(part.bends, previous, best))
     if is_better { best = run }
   }
 
   best
+}
+
+fn cost(bends: [Bend], previous: Direction?, run: [Size]) -> (Int, Int) {
+  (waits(bends, run), turnovers(bends, previous, run))
+}
+
+// A bend that has to be closed waits once for each earlier bend that doesn't. Some parts can only
+// be made with a wait, as when a closed hem would hit the die in a later step.
+fn waits(bends: [Bend], run: [Size]) -> Int {
+  claim result == misplaced(bends, run)
+
+  first = bends[run.first() else return 0]
+  later = waits(bends, run[1..])
+  if step.needs_closing(first) { return later }
+  later + run[1..].count(i => step.needs_closing(bends[i]))
 }
 
 fn turnovers(bends: [Bend], previous: Direction?, run: [Size]) -> Int {

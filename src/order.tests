@@ -1,5 +1,5 @@
 import random
-import ./samples { bent, hemmed }
+import ./samples { bent, hemmed, with_hems }
 
 // These two number the bends from 1, as a member does.
 fn in_order(numbers: List<Size>) -> Outcome { :found(numbers.map(n => Size(n - 1))) }
@@ -35,6 +35,25 @@ test "a hem needs a die that it spans, and waits if it would hit the die" {
   expect find(hemmed(45, :down, die: 12)) == in_order([2, 1])
 }
 
+test "a channel's hems are closed before its walls are bent" {
+  expect find(with_hems([12, 40, 150, 40, 12], [180, 90, 90, 180])) == in_order([1, 4, 2, 3])
+}
+
+test "the hems come first even if that turns the sheet over more" {
+  expect find(with_hems([12, 60, 100, 60, 12], [180, 90, -90, -180])) == in_order([1, 4, 3, 2])
+}
+
+test "after the hems, it goes by the turnovers of the whole order, and then by the lowest bends" {
+  expect find(with_hems([12, 60, 100, 60, 12], [180, 90, 90, -180])) == in_order([4, 1, 2, 3])
+  expect find(with_hems([12, 100, 12], [180, -180])) == in_order([1, 2])
+  expect find(bent([20, 30, 60, 30, 20], [90, -90, -90, 90], die: 9)) == in_order([1, 4, 2, 3])
+  expect find(samples.ribbed_panel()) == in_order([1, 10, 2, 5, 6, 9, 3, 4, 7, 8])
+}
+
+test "a hem that has to wait doesn't hold back another, and waits no longer than it must" {
+  expect find(with_hems([45, 50, 150, 40, 12], [-180, 90, 90, 180])) == in_order([4, 2, 1, 3])
+}
+
 test "the bend that's named is the lowest one left after the longest run" {
   expect find(bent([50, 20, 80, 80], [180, -180, 180])) == stuck_at(1, :hits_die)
   expect find(bent([50, 20, 60, 20, 150], [135, -90, -180, 180])) == stuck_at(3, :folds_into_itself)
@@ -62,6 +81,16 @@ fn left_after(part: Part, run: [Size]) -> List<Size> {
   List.filled_by(part.bends.size, i => Size(i)).filter(i => not run.has(i))
 }
 
+fn slow_waits(angles: [bend.Angle]) -> Int {
+  var total = 0
+  for at, angle in angles {
+    if angle > 135 { total += angles[..at].count(earlier => earlier <= 135) }
+  }
+
+  total
+}
+
+// Each sort leaves ties as they were, so the last one counts most.
 fn slow_find(part: Part) -> Outcome {
   runs = all_runs(part, []).sorted()
   orders = runs.filter(run => run.size == part.bends.size)
@@ -71,7 +100,8 @@ fn slow_find(part: Part) -> Outcome {
     faces.size
   })
 
-  if by_turnovers.first() is some(order) { return :found(order) }
+  by_waits = by_turnovers.sorted_by(run => slow_waits(run.map(i => part.bends[i].angle)))
+  if by_waits.first() is some(order) { return :found(order) }
 
   left = left_after(part, runs.sorted_by(run => -run.size)[0])
   :stuck(left[0], step.failure(part, left[0], left[1..]) else panic("no run is longer"))
@@ -82,5 +112,16 @@ type BendCount = Int where 0 <= it <= 6
 test "it agrees with trying every order" (seed: u64, count: BendCount) {
   var rng = random.new(seed)
   part = samples.draw(edit rng, count)
+  expect find(part) == slow_find(part)
+}
+
+test "it agrees with trying every order when many bends are sharp" (seed: u64, count: BendCount) {
+  var rng = random.new(seed)
+  var part = samples.draw(edit rng, count)
+  angles: List<bend.Angle> = [45, 90, 135, 135.001, 150, 180]
+  for i in 0..count {
+    part.set_bend(i, Bend { ..part.bends[i], angle: angles[rng.below(angles.size)] })
+  }
+
   expect find(part) == slow_find(part)
 }

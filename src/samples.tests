@@ -29,6 +29,24 @@ pub fn hemmed(lip: OutsideLength, direction: bend.Direction, die: Dimension) -> 
   part
 }
 
+// Like `bent`, but each bend of 180° is a closed hem, and the die is 9 mm.
+pub fn with_hems(sections: List<OutsideLength>, angles: List<Int>) -> Part {
+  var part = bent(sections, angles, die: 9)
+  for i, angle in angles {
+    if angle.abs() == 180 { part.set_bend(i, Bend { ..part.bends[i], radius: 0 }) }
+  }
+
+  part
+}
+
+// Two ribs, and a hem on each edge.
+pub fn ribbed_panel() -> Part {
+  with_hems(
+    [12, 40, 30, 60, 30, 60, 30, 60, 30, 40, 12],
+    [180, 45, -45, -45, 45, 45, -45, -45, 45, 180],
+  )
+}
+
 // Sections of 30, bent up and down by turns.
 pub fn stairs(bend_count: Size) -> Part {
   bent(

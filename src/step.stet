@@ -29,6 +29,8 @@ type Tool = punch | die
 // the direction in which the V's right side rises.
 type Vee { center: Point, up: Point, side: Point, inside_radius: F64, outside_radius: F64 }
 
+pub fn needs_closing(turn: Bend) -> Bool { turn.angle > max_stroke }
+
 // Returns the first thing that goes wrong in making bend `index`, if the bends in `unmade` are left
 // for later and all the others have been made.
 pub fn failure(part: Part, index: Size, unmade: [Size]) -> Failure? {

@@ -12,8 +12,7 @@ spec fn beats_all(
   every other: List<Size> {
     if works(part, unmade, other) and other.size > 0 and firsts.has(other[0]) {
       other.size <= run.size
-        and (other.size < unmade.size
-          or changes(part.bends, previous, run) <= changes(part.bends, previous, other))
+        and (other.size < unmade.size or is_as_good(part.bends, previous, run, other))
     }
   }
 }
