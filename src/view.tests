@@ -9,7 +9,7 @@ import ./length { Dimension }
 import ./order
 import ./part { OutsideLength, Part }
 import ./profile
-import ./samples { bent }
+import ./samples { bent, with_hems }
 
 const up = "\x1b[A"
 const down = "\x1b[B"
@@ -233,6 +233,58 @@ test "the longest order fits beside the longest flat length" {
   )
 }
 
+fn listed_steps(app: App) -> List<Text> {
+  marking_list.text(app.plan)
+    .lines()
+    .filter(line => line.starts_with("Step "))
+    .map(line => Text(line))
+}
+
+test "a hemmed channel has its hems first on the screen and in the list, until there's no die" {
+  channel = with_hems([12, 40, 150, 40, 12], [180, 90, 90, 180])
+  (app, frame) = run_keys("", channel)
+  expect shows(frame.text(), "READY TO CUT Flat length 246.93 mm Order: 1, 4, 2, 3")
+  expect table_rows(frame.text())[..4].map(row => row[5]) == ["11.54", "49.77", "197.16", "235.40"]
+  expect listed_steps(app) == [
+    "Step 1: bend 1, marked face up. Bend to 135°, then close.",
+    "Step 2: bend 4, marked face up. Bend to 135°, then close.",
+    "Step 3: bend 2, marked face up.",
+    "Step 4: bend 3, marked face up.",
+  ]
+
+  (unchecked, unchecked_frame) = run_keys("d0\r", channel)
+  expect shows(unchecked_frame.text(), "READY TO CUT Flat length 246.93 mm brake not checked")
+  expect listed_steps(unchecked).is_empty()
+}
+
+test "opposite hems stay first when a wall is flipped" {
+  part = with_hems([12, 60, 100, 60, 12], [180, 90, 90, -180])
+  (app, frame) = run_keys("", part)
+  expect shows(frame.text(), "Order: 4, 1, 2, 3")
+  expect listed_steps(app) == [
+    "Step 1: bend 4, marked face down. Bend to 135°, then close.",
+    "Step 2: bend 1, marked face up. Bend to 135°, then close.",
+    "Step 3: bend 2, marked face up.",
+    "Step 4: bend 3, marked face up.",
+  ]
+  expect shows(run_keys("{down}{down}f", part).1.text(), "Order: 1, 4, 3, 2")
+}
+
+test "a bend comes first only while it's over 135°" {
+  sharpen = "{down}\t135.001\r"
+  cases: List<(Text, Text)> = [("", "1, 2"), (sharpen, "2, 1"), ("{sharpen}u", "1, 2")]
+  (keys, numbers) = each(cases)
+  screen = run_keys(keys, bent([30, 80, 20], [90, -135], die: 9)).1.text()
+  expect shows(screen, "READY TO CUT Flat length 126.48 mm Order: {numbers}")
+}
+
+test "a ribbed panel's hems come before its ribs" {
+  expect shows(
+    run_keys("", samples.ribbed_panel()).1.text(),
+    "READY TO CUT Flat length 395.84 mm Order: 1, 10, 2, 5, 6, 9, 3, 4, 7, 8",
+  )
+}
+
 // The bracket's own bend, made in a strip that was 77.2 long.
 const calibrating = "c77.2\r50\r30\r"
 
@@ -440,7 +492,8 @@ fn is_too_short(part: Part, section: Size) -> Bool {
     or (part.bends.size > 0 and part.sections[section] < part.shortest_section)
 }
 
-// Checks the verdict, the reason, the advice and each row in view, without asking a Plan.
+// Checks the verdict, the reason, the advice and each row in view, without asking a Plan. The order
+// has to be the marking list's too.
 fn check_table_screen(screen: Str, app: App) {
   part = app.plan.part
   can_fold = every i in 0..part.sections.size { has_room(part, i) }
@@ -480,6 +533,9 @@ fn check_table_screen(screen: Str, app: App) {
   } else {
     expect shown_order is none
   }
+
+  listed_order = listed_steps(app).map(line => Text(line.words().list()[3].trim_suffix(",")))
+  expect listed_order.join(", ") == (shown_order else "")
 
   expect says_where_lengths_end(screen) == part.bends.any(turn => turn.angle > 90)
 
