@@ -39,7 +39,8 @@ def check(sections, bends, is_ready, die=0):
     assert lines[0] == ("READY TO CUT" if is_ready else "DO NOT CUT")
     check_advice(lines, bends)
 
-    marks = [float(line.split()[1]) for line in lines if "°" in line and line != ADVICE]
+    rows = [line for line in lines if "°" in line and not line.startswith((ADVICE, "Step "))]
+    marks = [float(row.split()[1]) for row in rows]
     assert len(marks) == len(bends)
     reached = 0
     for outside, bend, mark in zip(sections, bends, marks):
@@ -52,6 +53,16 @@ def check(sections, bends, is_ready, die=0):
     [flat] = [float(line.split()[2]) for line in lines if line.startswith("Flat length:")]
     assert abs(flat - (reached + sections[-1])) < 0.00501
     return lines
+
+
+def check_search(sections, bends, order):
+    """A key that changes the part waits for the search, which should take under a tenth of the
+    second that's allowed here for a slow machine."""
+    before = resource.getrusage(resource.RUSAGE_CHILDREN).ru_utime
+    lines = check(sections, bends, is_ready=True, die=12)
+    assert resource.getrusage(resource.RUSAGE_CHILDREN).ru_utime - before < 1
+    steps = [line.split()[3] for line in lines if line.startswith("Step ")]
+    assert "".join(steps) == order
 
 
 def zigzag(angles, radius):
@@ -78,10 +89,10 @@ check([50] * 2001 + [20, 20, 50], zigzag([10] * 1000, radius=1.5) + loop, is_rea
 lines = check([50] * 2001, corrugated, is_ready=False, die=12)
 assert lines[1] == "- There are too many bends to find an order. The limit is 10."
 
-# Every order of these works, so the search has the most to try. A key that changes the part waits
-# for it, which should take under a tenth of the second that's allowed here for a slow machine.
-before = resource.getrusage(resource.RUSAGE_CHILDREN).ru_utime
-lines = check([100] * 11, zigzag([10] * 5, radius=1.5), is_ready=True, die=12)
-assert resource.getrusage(resource.RUSAGE_CHILDREN).ru_utime - before < 1
-steps = [line.split()[3] for line in lines if line.startswith("Step ")]
-assert "".join(steps) == "1,3,5,7,9,2,4,6,8,10,"
+# Every order of these works, so the search has the most to try.
+check_search([100] * 11, zigzag([10] * 5, radius=1.5), order="1,3,5,7,9,2,4,6,8,10,")
+
+# So does every order of these, whose sharp lips come first.
+lipped = zigzag([10] * 5, radius=1.5)
+lipped[0]["angle"] = lipped[-1]["angle"] = 140
+check_search([20] + [200] * 9 + [20], lipped, order="1,10,2,4,6,8,3,5,7,9,")
