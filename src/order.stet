@@ -44,11 +44,13 @@ spec fn is_sharp(bends: [Bend], index: Size) -> Bool {
   index < bends.size and bends[index].angle > 135
 }
 
+spec fn count_sharp(bends: [Bend], run: [Size]) -> Int { run.count(i => is_sharp(bends, i)) }
+
 // How many pairs of a run's bends have one that isn't sharp before one that is.
 spec fn misplaced(bends: [Bend], run: [Size]) -> Int {
   first = run.first() else return 0
   later = misplaced(bends, run[1..])
-  if is_sharp(bends, first) { later } else { later + run[1..].count(i => is_sharp(bends, i)) }
+  if is_sharp(bends, first) { later } else { later + count_sharp(bends, run[1..]) }
 }
 
 // Closing first counts for more than turning the sheet over less.

@@ -43,6 +43,34 @@ proof fn best_from_step(
   require unmade.has(first), is_best_from(part, first, unmade.filter(i => i != first), run)
   claim works(part, unmade, run)
   claim beats_all(part, unmade, previous, run, [first])
+
+  // However a run goes on to make them all, the same number of sharp bends come after this step.
+  rest = unmade.filter(i => i != first)
+  prove every later: List<Size> {
+    if works(part, rest, later) and later.size == rest.size {
+      count_sharp(part.bends, later) == count_sharp(part.bends, rest)
+    }
+  } by {
+    full_run_has_every_sharp(part, rest, later)
+  }
+}
+
+proof fn full_run_has_every_sharp(part: Part, unmade: [Size], run: [Size]) {
+  require works(part, unmade, run), run.size == unmade.size
+  claim count_sharp(part.bends, run) == count_sharp(part.bends, unmade)
+
+  if run.first() is some(first) {
+    full_run_has_every_sharp(part, unmade.filter(i => i != first), run[1..])
+    sharp_without(part.bends, unmade, first)
+  }
+}
+
+proof fn sharp_without(bends: [Bend], unmade: [Size], made: Size) {
+  spec rest = unmade.filter(i => i != made)
+  claim count_sharp(bends, unmade) - count_sharp(bends, rest)
+    == if is_sharp(bends, made) { unmade.size - rest.size } else { 0 }
+
+  if unmade.size > 0 { sharp_without(bends, unmade[..unmade.size - 1], made) }
 }
 
 proof fn is_order_if_full(part: Part, run: [Size]) {
