@@ -48,9 +48,17 @@ spec fn count_sharp(bends: [Bend], run: [Size]) -> Int { run.count(i => is_sharp
 
 // How many pairs of a run's bends have one that isn't sharp before one that is.
 spec fn misplaced(bends: [Bend], run: [Size]) -> Int {
+  claim result >= 0
+
   first = run.first() else return 0
   later = misplaced(bends, run[1..])
   if is_sharp(bends, first) { later } else { later + count_sharp(bends, run[1..]) }
+}
+
+spec fn closes_first(bends: [Bend], run: [Size]) -> Bool {
+  every at in 1..run.size {
+    if is_sharp(bends, run[at]) { is_sharp(bends, run[at - 1]) }
+  }
 }
 
 // Closing first counts for more than turning the sheet over less.
@@ -75,6 +83,13 @@ pub fn find(part: Part) -> Outcome {
     }
   }
 
+  // No hem is closed with a wall standing, unless every order that works has one that is.
+  claim if result is :found(run) {
+    every other: List<Size> {
+      if is_order(part, other) and closes_first(part.bends, other) { closes_first(part.bends, run) }
+    }
+  }
+
   if part.bends.size > max_bends { return :too_many_bends }
 
   bends = all_bends(part)
@@ -85,6 +100,12 @@ pub fn find(part: Part) -> Outcome {
     if is_order(part, other) { other.size == bends.size }
   } by {
     is_order_if_full(part, other)  // So if the longest run falls short, there's no order.
+  }
+
+  prove every other: List<Size> {
+    closes_first(part.bends, other) == (misplaced(part.bends, other) == 0)
+  } by {
+    closes_first_if_none_misplaced(part.bends, other)
   }
 
   left = bends.filter(i => not run.has(i))

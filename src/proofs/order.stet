@@ -80,3 +80,9 @@ proof fn is_order_if_full(part: Part, run: [Size]) {
 
   if is_order(part, run) { pigeonhole(all_bends(part), i => i, run) }
 }
+
+proof fn closes_first_if_none_misplaced(bends: [Bend], run: [Size]) {
+  claim closes_first(bends, run) == (misplaced(bends, run) == 0)
+
+  if run.size > 0 { closes_first_if_none_misplaced(bends, run[1..]) }
+}
