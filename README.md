@@ -38,7 +38,13 @@ An angle is how far the metal turns from flat, so 90° is square and 180° is a 
 Many drawings give a length to the corner where the outside faces would meet. Beside a bend of over 90°, take (R + T) × (tan(angle / 2) − 1) off such a length before you enter it. The marking list gives that figure for each bend of over 90° and at most 170°. Past that, the corner is too far off.
 
 ## The press brake
-A part starts with no die, and the screen says "brake not checked". A die has to open to at least 6T, and 2(R + T) for each bend. Once a part with a die is otherwise ready, the program looks for an order in which every bend spans the die, clears the punch and the die, and doesn't fold the part into itself. It takes the one that turns the sheet over least. The order is beside the verdict, and the marking list has its steps:
+A part starts with no die, and the screen says "brake not checked". A die has to open to at least 6T, and 2(R + T) for each bend. Once a part with a die is otherwise ready, the program looks for an order in which every bend spans the die, clears the punch and the die, and doesn't fold the part into itself. Of the orders that work, it chooses by these, in turn:
+
+1. Bends of over 135°, such as hems, have to be closed, and come before the others. If they can't all come first, it goes by the fewest waits in all, where each has one wait for every bend of at most 135° that's made before it.
+2. The sheet is turned over least often, over the whole order.
+3. The first bend is the lowest, then the second, and so on.
+
+The order is beside the verdict, and the marking list has its steps:
 
     Die: 9 mm
     Punch: 10 mm
@@ -62,7 +68,7 @@ All of these take a section's straight, an angle's radians and the rounding for 
 - **The marks.** Each bend has exactly one centerline, halfway through it and measured from the reference edge. The centerlines are in order and on the blank. The text for a row's Mark cell is its own bend's centerline.
 - **The brake** never changes a flat length or a centerline.
 - **The search for a crossing** is given metal for every section and every bend, in order, of the right length, turn and thickness, with each piece starting where the last one ends. It finds nothing exactly when no pair of those pieces overlaps, and otherwise picks a pair that does. Where a piece ends, whether two pieces overlap, and the words that name them are only tested. So the rule that a profile which crosses itself is never ready is only partly proved.
-- **The order.** With a die set, a ready part's order has every bend exactly once, none of its steps fails, and no such order turns the sheet over less. A reason says that no order works only if none does. A step that passes is one after which the search for a crossing finds nothing. The rest of whether a step fails, which is the span, the punch and the die, is only tested, and these proofs take it as given. The choice between orders that tie, the bend and the failure that a reason names, and showing the order are only tested too.
+- **The order.** With a die set, a ready part's order has every bend exactly once, and none of its steps fails. If any such order has all the bends of over 135° first, so does this one. No such order has fewer waits, and none with as few turns the sheet over less. A reason says that no order works only if none does. A step that passes is one after which the search for a crossing finds nothing. The rest of whether a step fails, which is the span, the punch and the die, is only tested, and these proofs take it as given. The choice between orders that tie, the bend and the failure that a reason names, and showing the order are only tested too.
 - **The verdict** is READY TO CUT exactly when every section has room for its bends, none is too short for the tooling, the search for a crossing finds nothing, and, if there's a die, there are at most 10 bends, they all fit it and an order works. Otherwise it's DO NOT CUT, with a sentence for each problem, and at most one for the brake, which comes last. The sections that are too short, the two places in the crossing, the bends that don't fit the die and the bend at which the search for an order is stuck are flagged, and nothing else is. The text for a row's number has its `!` exactly when its section or its bend is flagged. The length that a sentence asks for, and the flags in the sketch, are only tested.
 - **The marking list** begins with the verdict and every reason. If the part can't be folded, that's all. Otherwise the flat length comes next, and the list has a table that's made from one row for each bend, with its number, centerline and direction. If a bend is over 90°, it also says where lengths end. The figures to take off, a row's angle and radius, laying the rows out as lines, the brake's steps and the rest of the list are only tested. `--list` prints the list for the part that it read, and exits with 0 if that's ready and 3 if it isn't.
 - **Calibration** gives a material in which the test bend's flat length is the length that was cut, to within a millionth of a millimeter. It refuses a strip exactly when its bend is under 45°, a leg has no room for the bend, or the strip is shorter than a K-factor of 0 would make it or longer than one of 1 would. A bend of under 45° is always refused for its angle, and once the dialog has read such an angle it has no K-factor to apply. The dialog opens with 90° to suggest, and the radius of the first bend that's at most 170°, or else the thickness. Showing and using those suggestions, reading the strip from the dialog, and handing the result to the part are only tested.
@@ -71,8 +77,8 @@ All of these take a section's straight, an angle's radians and the rounding for 
 ## What's only tested
 - Setbacks, straights and rounding. Every line of the marking list's tables is read back for drawn parts, in both units, and its worked-out lengths and figures to take off are compared with the formulas above. So are the marks, figures and flat length of parts with up to 2,003 bends.
 - The folded shape, and whether two of its pieces overlap. These are compared with an exact model of the metal, at any angle and in sheet from 0.01 mm to 1 m thick, on both sides of the millionth of a millimeter where a crossing begins. They're also compared with a slow walk along the metal, and tried on hems, tubes and rings that just touch or just cross. That the crossing which is named is the first is tested too.
-- Whether a step fails, and why. This is compared with that exact model and a model of the tools, on both sides of the millionth of a millimeter where each kind of failure begins. The order that's chosen, or the bend that's named, is compared with trying every order of up to six bends. The longest search, of ten bends, is timed in the built program.
-- The screen. After random keys, the verdict, the flat length, the order, the reason, the line on where lengths end and every row in view, with its flag and its mark, are checked against the part. Every screen is checked for the verdict, the flat length and a failed save. Editing from the keyboard is compared with a plain list of rows.
+- Whether a step fails, and why. This is compared with that exact model and a model of the tools, on both sides of the millionth of a millimeter where each kind of failure begins. The order that's chosen, or the bend that's named, is compared with trying every order of up to six bends. The longest search, of ten bends with and without some to close, is timed in the built program.
+- The screen. After random keys, the verdict, the flat length, the order, the reason, the line on where lengths end and every row in view, with its flag and its mark, are checked against the part, and the order against the marking list's steps. Every screen is checked for the verdict, the flat length and a failed save. Editing from the keyboard is compared with a plain list of rows.
 - Saving. Three members open and save one file in any order, and each save has to succeed or be refused as NOTES.md says. Failing disks are simulated.
 - Reading typed numbers, the calibration dialog, the sketch and its labels, and printing the list on quitting.
 
