@@ -62,17 +62,39 @@ If no order works, the part is DO NOT CUT, and the reason names a bend that can'
 - An open file isn't watched. You see and print the part that's on your own screen, even if someone else has changed the file.
 
 ## What's proved
-All of these take a section's straight, an angle's radians and the rounding for display as given, since those are only tested. None of them rules out a crash.
+These proofs are about what the program works out. Reading keys, numbers and files, drawing the screen, printing and exiting with the right code are only tested. So are a section's straight, an angle's radians and the rounding for display, which the proofs take as given. No proof rules out a crash.
 
-- **The flat length** is exactly the sum of the straights and the allowances, and each allowance is its angle in radians × (R + K × T) to within a billionth of a millimeter.
-- **The marks.** Each bend has exactly one centerline, halfway through it and measured from the reference edge. The centerlines are in order and on the blank. The text for a row's Mark cell is its own bend's centerline.
+- **The flat length** is exactly the sum of the straights and the allowances. Each allowance is its angle in radians × (R + K × T), to within a billionth of a millimeter.
+- **The marks.** Each bend has exactly one centerline, halfway through it and measured from the reference edge. The centerlines are in order and on the blank. A row's Mark is its own bend's centerline.
 - **The brake** never changes a flat length or a centerline.
-- **The search for a crossing** is given metal for every section and every bend, in order, of the right length, turn and thickness, with each piece starting where the last one ends. It finds nothing exactly when no pair of those pieces overlaps, and otherwise picks a pair that does. Where a piece ends, whether two pieces overlap, and the words that name them are only tested. So the rule that a profile which crosses itself is never ready is only partly proved.
-- **The order.** With a die set, a ready part's order has every bend exactly once, and none of its steps fails. If any such order has all the bends of over 135° first, so does this one. No such order has fewer waits, and none with as few turns the sheet over less. A reason says that no order works only if none does. A step that passes is one after which the search for a crossing finds nothing. The rest of whether a step fails, which is the span, the punch and the die, is only tested, and these proofs take it as given. The choice between orders that tie, the bend and the failure that a reason names, and showing the order are only tested too.
-- **The verdict** is READY TO CUT exactly when every section has room for its bends, none is too short for the tooling, the search for a crossing finds nothing, and, if there's a die, there are at most 10 bends, they all fit it and an order works. Otherwise it's DO NOT CUT, with a sentence for each problem, and at most one for the brake, which comes last. The sections that are too short, the two places in the crossing, the bends that don't fit the die and the bend at which the search for an order is stuck are flagged, and nothing else is. The text for a row's number has its `!` exactly when its section or its bend is flagged. The length that a sentence asks for, and the flags in the sketch, are only tested.
-- **The marking list** begins with the verdict and every reason. If the part can't be folded, that's all. Otherwise the flat length comes next, and the list has a table that's made from one row for each bend, with its number, centerline and direction. If a bend is over 90°, it also says where lengths end. The figures to take off, a row's angle and radius, laying the rows out as lines, the brake's steps and the rest of the list are only tested. `--list` prints the list for the part that it read, and exits with 0 if that's ready and 3 if it isn't.
-- **Calibration** gives a material in which the test bend's flat length is the length that was cut, to within a millionth of a millimeter. It refuses a strip exactly when its bend is under 45°, a leg has no room for the bend, or the strip is shorter than a K-factor of 0 would make it or longer than one of 1 would. A bend of under 45° is always refused for its angle, and once the dialog has read such an angle it has no K-factor to apply. The dialog opens with 90° to suggest, and the radius of the first bend that's at most 170°, or else the thickness. Showing and using those suggestions, reading the strip from the dialog, and handing the result to the part are only tested.
-- **Editing.** A value that's accepted changes its own cell or setting and nothing else, except that a typed K-factor or another thickness ends a calibration. One that's refused doesn't change the part. Adding, removing or flipping a row keeps the other rows and the settings, and calibrating or switching units keeps every row. Undo gives back the part as it was before each change, in order. The flat length and the verdict that the program holds are always for the part that it holds. Reading a typed number, and which key does what, are only tested.
+- **Crossings.** A profile that crosses itself is never ready, but that's only partly proved.
+  - The search for a crossing covers every section and every bend, as pieces of the right length, turn and thickness, joined end to end.
+  - It finds a crossing exactly when two of those pieces overlap, and it picks two that do.
+  - Only tested: where a piece ends, whether two pieces overlap, and the words that name them.
+- **The order.** With a die set, a ready part's order has every bend exactly once, and none of its steps fails. You're told that no order works only if none does.
+  - If any order that works has all the bends of over 135° first, so does the one that's chosen.
+  - No order that works has fewer waits, as they're counted under "The press brake". None with as few turns the sheet over less.
+  - After each step, the search for a crossing finds nothing.
+  - Only tested: whether a step spans the die and clears the punch and the die, which these proofs take as given. So are the choice between orders that tie, and which bend and failure a reason names.
+- **The verdict** is READY TO CUT exactly when every section has room for its bends, none is too short for the tooling, no crossing is found and the brake doesn't hold the part back.
+  - With a die set, a ready part has at most 10 bends, they all fit the die, and an order works.
+  - Any other part is DO NOT CUT, with a sentence for each problem. The brake gets at most one, which comes last.
+  - Just these are flagged: the sections that are too short, the two places that cross, the bends that don't fit the die, and the bend that's named when no order works. A row has a `!` exactly when its section or its bend is flagged.
+  - Only tested: that a die which fits every bend is never called too narrow, the length that a sentence asks for, and the flags in the sketch.
+- **The marking list** begins with the verdict and every reason. If the part can't be folded, that's all.
+  - Otherwise the flat length comes next, and there's one row for each bend, with its number, centerline and direction. If a bend is over 90°, the list also says where lengths end.
+  - `--list` makes its list from the part that it read, and picks the exit code 0 if that part is ready, or else 3.
+  - Only tested: the figures to take off, a row's angle and radius, laying the rows out as lines, the brake's steps and the rest of the list.
+- **Calibration** finds a K-factor that gives the test bend the length that was cut for it, to within a millionth of a millimeter.
+  - A strip is refused exactly when its bend is under 45°, a leg has no room for the bend, or it would need a K-factor below 0 or above 1.
+  - A bend of under 45° is always refused for its angle, and leaves the dialog with no K-factor to apply.
+  - The dialog suggests 90°, and the radius of the first bend that's at most 170°, or else the thickness.
+  - Only tested: using those suggestions, and handing the K-factor to the part.
+- **Editing.** A value that's accepted changes its own cell or setting and nothing else, except that a typed K-factor or another thickness ends a calibration. One that's refused doesn't change the part.
+  - Adding, removing or flipping a row keeps the other rows and the settings. Calibrating or switching units keeps every row.
+  - Undo gives back the part as it was before each change, in order.
+  - The flat length and the verdict are always for the part as it is now.
+  - Only tested: which values are accepted, and which key does what.
 
 ## What's only tested
 - Setbacks, straights and rounding. Every line of the marking list's tables is read back for drawn parts, in both units, and its worked-out lengths and figures to take off are compared with the formulas above. So are the marks, figures and flat length of parts with up to 2,003 bends.
