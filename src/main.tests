@@ -152,3 +152,19 @@ test "--list exits with 3 if no order works, and has the marks but no steps" {
     copy `{"brake":{"die_opening":20},"sections":[50,14.15],"bends":[{}]}`.bytes
   expect main() == 0 and Stdout.out.contains("Step 1: bend 1, marked face up.\n")
 }
+
+test "a part whose every order starts a step inside the die is held back until there's no die" {
+  run_as_written()
+  contents = `{"brake":{"die_opening":9},"sections":[80,25,30],`
+    + `"bends":[{"angle":135},{"angle":180,"direction":"down","radius":0}]}`
+  Fs.files["part.json"] = copy contents.bytes
+  Env.arguments = ["--list", "part.json"]
+  expect main() == 3 and not Stdout.out.contains("Step")
+  expect Stdout.out.starts_with("DO NOT CUT\n- No order of bends works: bend 2 hits the die.\n")
+  expect Stdout.out.contains("Flat length: 133.16 mm")
+  expect Stdout.out.contains("79.54") and Stdout.out.contains("103.63")
+
+  Env.arguments = ["part.json"]
+  Stdin.after(1s, "d0\rq")
+  expect main() == 0 and Stdout.out.contains("READY TO CUT\n")
+}

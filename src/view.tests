@@ -285,6 +285,22 @@ test "a ribbed panel's hems come before its ribs" {
   )
 }
 
+fn screen_for(part: Part) -> Text { run_keys("", part).1.text() }
+
+test "a step isn't given if its sheet can't be laid on the die" {
+  under_centerline = screen_for(bent([50, 80, 50, 20], [90, 90, -90], die: 9))
+  expect shows(under_centerline, "READY TO CUT Flat length 192.18 mm Order: 3, 1, 2")
+
+  sharp = screen_for(bent([20, 15, 50], [-135, 90], die: 9))
+  expect shows(sharp, "READY TO CUT Flat length 81.48 mm Order: 2, 1")
+}
+
+test "a tip that's just outside the opening lets the sheet lie on the die" {
+  cases: List<(OutsideLength, Text)> = [(44.21, "3, 1, 2"), (44.19, "1, 2, 3")]
+  (first, numbers) = each(cases)
+  expect shows(screen_for(bent([first, 80, 50, 20], [90, 90, -90], die: 9)), "Order: {numbers}")
+}
+
 // The bracket's own bend, made in a strip that was 77.2 long.
 const calibrating = "c77.2\r50\r30\r"
 
