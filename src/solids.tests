@@ -88,6 +88,23 @@ pub fn tools(part: Part, metal: [Solid], index: Size) -> (List<Solid>, List<Soli
   )
 }
 
+// The die under one of the bends in `metal`, which still lies flat on it.
+pub fn die_at_start(part: Part, metal: [Solid], index: Size) -> Solid {
+  place = Place.bend(index)
+  strip = metal.first_where(solid => solid.place == place) else panic("every bend has a solid")
+  [:line(left, unmarked), :line(right, marked), :line(ahead, start), :line(_, end)] =
+    strip.sides else panic("that bend is flat")
+
+  below: Side = if part.bends[index].direction is :up {
+    :line(-left, -unmarked)
+  } else {
+    :line(-right, -marked)
+  }
+
+  on_centerline = ahead * ((start - end) / 2.0)
+  Solid { place, sides: [below] + walls(on_centerline, ahead, F64(part.brake.die_opening)) }
+}
+
 fn walls(center: Point, across: Point, width: F64) -> List<Side> {
   [across, -across].map(normal => through(center - normal * (width / 2.0), normal))
 }

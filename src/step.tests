@@ -3,7 +3,7 @@ import ./handbook
 import ./length { Millimeters }
 import ./part { OutsideLength }
 import ./samples { bent, hemmed }
-import ./solids
+import ./solids { Solid }
 
 test "each side has to reach the die's edge" {
   // A right angle needs the opening over √2, which is 14.1421356 here.
@@ -67,6 +67,10 @@ fn spare_span(part: Part, index: Size, unmade: [Size]) -> F64 {
   nearest - half_widths[index] + to_corner - F64(part.brake.die_opening) / 2.0 / half_angle.cos()
 }
 
+fn share(metal: [Solid], obstacles: [Solid], diameter: F64) -> Bool {
+  metal.any(a => obstacles.any(b => a != b and a.shares(b, diameter)))
+}
+
 // Nothing that comes before the failure overlaps by more than NOTES.md allows, and the failure
 // itself is no false alarm.
 fn check_failure(part: Part, index: Size, unmade: [Size]) {
@@ -83,15 +87,18 @@ fn check_failure(part: Part, index: Size, unmade: [Size]) {
     stroke.set_bend(index, Bend { ..part.bends[index], angle: 135 })
   }
 
+  laid = solids.of(part, unmade + [index])
   (metal, finished) = (solids.of(stroke, unmade), solids.of(part, unmade))
   (punch, die) = solids.tools(stroke, metal, index)
-  for (kind, moving, obstacles) in [
-    (Failure.hits_punch, metal, punch),
-    (Failure.hits_die, metal, die),
-    (Failure.folds_into_itself, finished, finished),
-  ] {
+  for kind in [Failure.hits_punch, :hits_die, :folds_into_itself] {
     diameter = if found == kind { 1e-6 } else { 0.001 }
-    is_hit = moving.any(a => obstacles.any(b => a != b and a.shares(b, diameter)))
+    is_hit = match kind {
+      :hits_punch => share(metal, punch, diameter)
+      :hits_die => share(laid, [solids.die_at_start(part, laid, index)], diameter)
+        or share(metal, die, diameter)
+      else => share(finished, finished, diameter)
+    }
+
     expect is_hit == (found == kind)
     if is_hit { return }
   }
