@@ -16,6 +16,7 @@
 10. I'm told that no order works only when none does.
 11. The brake never changes a flat length or a centerline.
 12. The table's screen and the list give the same order.
+13. No step of a ready part starts inside the die.
 
 ## Other rules
 - A length is at most 100 m, and a sheet is at least 0.01 mm thick. An angle is over 0° and at most 180°, and a K-factor is from 0 to 1. With no die, there's no limit on the number of bends.
@@ -45,6 +46,7 @@
 - A die of 0 is no die, and a punch is at least 1 mm thick. New parts and older files have no die and a 10 mm punch. With no die, the table's screen says "brake not checked". Test bends and parts without bends ignore the brake.
 - A bend fits a die of at least 6T and 2(R+T). Those that don't are flagged, even in a part that can't be folded. They share one reason, which comes last and gives the least opening that fits all.
 - A step makes one bend, with the marked face up for an up bend and down for a down bend. Earlier steps' bends are folded, and the rest lie flat, each as long as its allowance.
+- At a step's start its bend lies flat, and the die fills all that's below the sheet, out to half the opening on each side of the centerline. Metal that overlaps the die then, or at the stroke's end, hits the die.
 - At the stroke's end the bend is a V, rounded by its radius, whose sides rise equally and are carried on without end. The punch fills all that's above its inside face, out to half the punch's thickness. The die fills all that's below its outside face, out to half the opening. It has no shoulders, since its body differs from brake to brake.
 - A step fails for the first of these: it can't span the die, it hits the punch, it hits the die, or it folds the part into itself. For the first three, a bend of over 135° counts as 135°, with the same radius and straights.
 - To span the die, the flat metal on each side, up to the blank's edge or a folded bend, has to be at least (opening/2 − (R+T) × sin(angle/2)) / cos(angle/2). Metal may touch the punch and the die as it may touch itself, but that 0.001 mm isn't taken off the span.

@@ -117,8 +117,8 @@ fn steps_for(part: Part) -> List<Text> {
 
 test "only a step of over 135° says to close" {
   expect steps_for(bent([50, 30], die: 9)) == ["Step 1: bend 1, marked face up."]
-  expect steps_for(bent([30, 12, 50], [90, -135]))
-    == ["Step 1: bend 2, marked face down.", "Step 2: bend 1, marked face up."]
+  expect steps_for(bent([20, 15, 50], [-135, 90], die: 9))
+    == ["Step 1: bend 2, marked face up.", "Step 2: bend 1, marked face down."]
 
   var part = hemmed(12, :up, die: 9)
   part.set_bend(0, Bend { ..part.bends[0], angle: each(135.001, 180) })

@@ -25,8 +25,9 @@ test "a hat is turned over once, and a channel's lips come before its walls" {
   expect find(bent([15, 40, 80, 40, 15])) == in_order([1, 2, 4, 3])
 }
 
-test "a sharp bend is made while its neighbor is still flat" {
-  expect find(bent([30, 12, 50], [90, -135])) == in_order([2, 1])
+test "a sharp bend is made while its neighbor is still flat, unless it's then in the die's way" {
+  expect find(bent([30, 14, 50], [30, -90], die: 20)) == in_order([2, 1])
+  expect find(bent([30, 12, 50], [90, -135])) == stuck_at(2, :cannot_span)
 }
 
 test "a hem needs a die that it spans, and waits if it would hit the die" {
@@ -56,11 +57,12 @@ test "a hem that has to wait doesn't hold back another, and waits no longer than
 
 test "the bend that's named is the lowest one left after the longest run" {
   expect find(bent([50, 20, 80, 80], [180, -180, 180])) == stuck_at(1, :hits_die)
-  expect find(bent([50, 20, 60, 20, 150], [135, -90, -180, 180])) == stuck_at(3, :folds_into_itself)
+  expect find(bent([50, 20, 60, 20, 150], [135, -90, -180, 180])) == stuck_at(2, :hits_punch)
+  expect find(bent([50, 30, 40, 80, 150], [90, -45, 180, -180])) == stuck_at(3, :folds_into_itself)
 }
 
 test "ten bends get an order, and eleven are too many" {
-  expect find(samples.stairs(10)) == in_order([1, 3, 7, 2, 4, 6, 10, 8, 5, 9])
+  expect find(samples.stairs(10)) == in_order([1, 3, 7, 6, 2, 4, 10, 8, 5, 9])
   expect find(samples.stairs(11)) == :too_many_bends
 }
 

@@ -95,7 +95,8 @@ test "a part that no order can make isn't ready, and the bend that's named is fl
     (bent([100, 10, 100]), 2, "can't span the die"),
     (bent([100, 40, 31.5]), 2, "hits the punch"),
     (bent([50, 20, 80, 80], [180, -180, 180]), 1, "hits the die"),
-    (bent([50, 20, 60, 20, 150], [135, -90, -180, 180]), 3, "folds the part into itself"),
+    (bent([50, 20, 60, 20, 150], [135, -90, -180, 180]), 2, "hits the punch"),
+    (bent([50, 30, 40, 80, 150], [90, -45, 180, -180]), 3, "folds the part into itself"),
   )
   expect reasons(part) == ["No order of bends works: bend {number} {failure}."]
   expect Plan.new(part).verdict() == "DO NOT CUT" and flagged_bends(part) == [number]

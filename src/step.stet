@@ -22,8 +22,8 @@ pub table Failure   | phrase: Str {
 
 type Tool = punch | die
 
-// The bend at the end of the stroke, where it lies in the profile. `center` is its curve's center,
-// and `up` points from there along the punch.
+// The bend at the start or the end of the stroke, where it lies in the profile. `center` is its
+// curve's center, and `up` points from there along the punch.
 //
 // The brake's own coordinates have their origin at that center, and y upward. In those, `side` is
 // the direction in which the V's right side rises.
@@ -47,8 +47,7 @@ pub fn failure(part: Part, index: Size, unmade: [Size]) -> Failure? {
   if not spans_die(stroke, index, unmade) { return :cannot_span }
 
   pieces = profile.fold(stroke, unmade)
-  curve =
-    pieces.first_where(piece => piece.place == :bend(index)) else panic("every bend has metal")
+  curve = first_piece(pieces, index)
   vee = Vee.new(stroke.bends[index], curve)
 
   // The tools are shaped to the bend's own curve, so that only touches them.
@@ -56,8 +55,20 @@ pub fn failure(part: Part, index: Size, unmade: [Size]) -> Failure? {
   (punch, die) = (F64(part.brake.punch_thickness), F64(part.brake.die_opening))
   if hulls.any(hull => vee.is_hit(:punch, punch, hull)) { return :hits_punch }
   if hulls.any(hull => vee.is_hit(:die, die, hull)) { return :hits_die }
+  if starts_in_die(part, index, unmade) { return :hits_die }
   if crossing.find(part, unmade) is not none { return :folds_into_itself }
   none
+}
+
+fn first_piece(pieces: [Piece], index: Size) -> Piece {
+  pieces.first_where(piece => piece.place == :bend(index)) else panic("every bend has metal")
+}
+
+// Whether metal is in the die's way as the sheet is laid on it, with the bend still flat.
+fn starts_in_die(part: Part, index: Size, unmade: [Size]) -> Bool {
+  pieces = profile.fold(part, unmade + [index])
+  vee = Vee.flat(part.bends[index], first_piece(pieces, index))
+  pieces.any(piece => vee.is_hit(:die, F64(part.brake.die_opening), Hull.new(piece)))
 }
 
 fn spans_die(part: Part, index: Size, unmade: [Size]) -> Bool {
@@ -95,6 +106,18 @@ fn Vee.new(turn: Bend, curve: Piece) -> Vee {
     side: unit_vector(half_angle),
     inside_radius: radius,
     outside_radius: radius + curve.thickness,
+  }
+}
+
+// At the start, the V's sides are level, and its center is on the centerline of the upper face.
+fn Vee.flat(turn: Bend, strip: Piece) -> Vee {
+  inward = if turn.direction is :up { 1.0 } else { -1.0 }
+  Vee {
+    center: strip.point_at(0.5, inward * strip.thickness / 2.0),
+    up: unit_vector(strip.heading).perpendicular() * inward,
+    side: unit_vector(0.0),
+    inside_radius: 0.0,
+    outside_radius: strip.thickness,
   }
 }
 
@@ -146,9 +169,11 @@ fn Vee.is_past_face(self, tool: Tool, start: Point, end: Point) -> Bool {
 }
 
 // How far below the center a point in the right half is, measured square to the V's faces. Each
-// face is where this equals its radius.
+// face is where this equals its radius. Rounding can leave a point just left of the middle, which
+// mustn't count as under the curve if it's above a level V.
 fn Vee.depth(self, point: Point) -> F64 {
-  if point.dot(@side) < 0.0 { point.length() } else { point.cross(@side) }
+  is_under_curve = point.y < 0.0 and point.dot(@side) < 0.0
+  if is_under_curve { point.length() } else { point.cross(@side) }
 }
 
 fn nearest_to_origin(start: Point, end: Point) -> Point {

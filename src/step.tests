@@ -47,6 +47,14 @@ test "a closed hem that reaches into the V hits the tool on its side" {
   expect failure(hemmed(30, each(:up, :down), die: 12), 1, []) is none
 }
 
+test "at the start, a flange may touch the side of the die, and no more" {
+  // Its tip touches at 50 − 3 + 1.69646 − 4.5, where 1.69646 is half of bend 3's allowance.
+  tip: OutsideLength = each(44.196, 44.198)
+  angles: List<Int> = each([90, 90, -90], [-90, -90, 90])
+  expect failure(bent([tip, 80, 50, 20], angles, die: 9), 2, [])
+    == if tip == 44.196 { none } else { :hits_die }
+}
+
 test "a bend that clears the tools at 135° can still close into the part" {
   expect failure(bent([50, 20, 80, 80], [180, -180, 180]), 2, unmade: [1]) == :folds_into_itself
 }

@@ -205,7 +205,7 @@ test "the brake isn't checked until there's a die, or once that's undone" {
 
 test "eleven bends are ready again without a die" {
   ten = run_keys("", samples.stairs(10)).1.text()
-  expect shows(ten, "READY TO CUT Flat length 303.93 mm Order: 1, 3, 7, 2, 4, 6, 10, 8, 5, 9")
+  expect shows(ten, "READY TO CUT Flat length 303.93 mm Order: 1, 3, 7, 6, 2, 4, 10, 8, 5, 9")
 
   eleven = run_keys("", samples.stairs(11)).1.text()
   expect shows(eleven, "There are too many bends to find an order. The limit is 10.")
@@ -213,13 +213,13 @@ test "eleven bends are ready again without a die" {
 }
 
 test "the brake and the order hide no advice, refusal or failed save" {
-  var app = App.new(bent([30, 12, 50], [90, -135])), session = ui.Session.new((80, 24), theme)
+  var app = App.new(bent([20, 15, 50], [-135, 90])), session = ui.Session.new((80, 24), theme)
   app.save_error = "the disk is full"
   session.send_keys("p0.5\r")
   screen = render(edit session, edit app).text()
 
   expect shows(screen, "d Die 12 mm p Punch 10 mm") and says_where_lengths_end(screen)
-  expect shows(screen, "READY TO CUT Flat length 88.48 mm Order: 2, 1")
+  expect shows(screen, "READY TO CUT Flat length 81.48 mm Order: 2, 1")
   expect shows(screen, "A punch has to be at least 1 mm thick.")
   expect shows(screen, "Not saved: the disk is full")
   expect shows(screen, "Thickness of the punch (mm): 0.5")
