@@ -301,6 +301,34 @@ test "a tip that's just outside the opening lets the sheet lie on the die" {
   expect shows(screen_for(bent([first, 80, 50, 20], [90, 90, -90], die: 9)), "Order: {numbers}")
 }
 
+// The first hem leaves room for a thickness of metal under it, and the second is closed flat.
+fn lapped(sections: List<OutsideLength>) -> Part {
+  var part = with_hems(sections, [180, 180])
+  part.set_bend(0, Bend { angle: 180, radius: 1.5 })
+  part
+}
+
+test "a hem that has to end up under another is closed first" {
+  expect shows(screen_for(lapped([50, 80, 50])), "READY TO CUT Flat length 179.86 mm Order: 2, 1")
+
+  // The wrong order crosses only between 179° and 180° here.
+  large = screen_for(lapped([500, 800, 500]))
+  expect shows(large, "READY TO CUT Flat length 1799.86 mm Order: 2, 1")
+}
+
+test "hems that don't meet, or whose edges only touch, keep their order" {
+  part = each(lapped([30, 80, 40]), with_hems([40, 80, 40], [180, 180]))
+  expect shows(screen_for(part), "READY TO CUT") and shows(screen_for(part), "Order: 1, 2")
+}
+
+test "a part isn't ready if every order closes a bend through other metal" {
+  var part = with_hems([20, 50, 100, 80], [-180, -180, -180])
+  part.set_bend(1, Bend { ..part.bends[1], radius: 3 })
+  part.set_bend(2, Bend { ..part.bends[2], radius: 1.5 })
+  expect shows(screen_for(part), "DO NOT CUT")
+  expect shows(screen_for(part), "No order of bends works: bend 3 folds the part into itself.")
+}
+
 // The bracket's own bend, made in a strip that was 77.2 long.
 const calibrating = "c77.2\r50\r30\r"
 
