@@ -112,17 +112,62 @@ fn walls(center: Point, across: Point, width: F64) -> List<Side> {
 // Whether a round wire this thick would fit inside both. If they share any room, that room has a
 // corner where two of their sides meet.
 pub fn Solid.shares(self, other: Solid, diameter: F64) -> Bool {
-  sides = (@sides + other.sides).map(side => side.moved_in(diameter / 2.0))
-  for i, first in sides {
-    for second in sides[..i] {
-      for corner in meetings(first, second) {
-        if sides.all(side => side.depth(corner) >= -1e-9) { return true }
-      }
-    }
+  not corners(@core(diameter) + other.core(diameter)).is_empty()
+}
+
+// Whether such a wire would fit inside metal on both sides of a bend, at some angle after 135° and
+// before the bend's own. `metal` has that bend at 135°, and what follows it turns about its center.
+//
+// It tries no angles, and so can miss none. If two solids meet and part again, then the farthest
+// point from the center that they ever share is an outermost point of one of them.
+pub fn pass_through(part: Part, metal: [Solid], index: Size, diameter: F64) -> Bool {
+  at = metal.find_where(solid => solid.place == :bend(index)) else panic("every bend has a solid")
+  [_, _, :within(center, _), _] = metal[at].sides else panic("that bend is folded")
+  way = if part.bends[index].direction is :up { 1.0 } else { -1.0 }
+  sweep = (F64(part.bends[index].angle) - 135.0) * pi / 180.0
+
+  metal[..at].any(fixed => metal[at + 1..].any(moving => {
+    (a, b) = (fixed.core(diameter), moving.core(diameter))
+    outermost(b, center).any(point => turns_into(point, a, center, way, sweep))
+      or outermost(a, center).any(point => turns_into(point, b, center, -way, sweep))
+  }))
+}
+
+// The points that have no others beside them that are farther from `center`, and perhaps more.
+fn outermost(sides: [Side], center: Point) -> List<Point> {
+  var points = corners(sides)
+  for side in sides {
+    :within(own, radius) = side else continue
+    points.push(own + (own - center) * (radius / (own - center).length()))
   }
 
-  false
+  points.filter(point => holds(sides, point))
 }
+
+// Whether a point reaches a solid's edge as it turns about `center`, counterclockwise if `way` is 1.
+fn turns_into(point: Point, sides: [Side], center: Point, way: F64, sweep: F64) -> Bool {
+  arm = point - center
+  sides.flat_map(side => meetings(side, :within(center, arm.length()))).any(end => {
+    angle = way * arm.cross(end - center).atan2(arm.dot(end - center))
+    holds(sides, end) and 0.0 <= angle <= sweep
+  })
+}
+
+// Where the middle of a round wire can be, if the wire is inside it.
+fn Solid.core(self, diameter: F64) -> List<Side> {
+  @sides.map(side => side.moved_in(diameter / 2.0))
+}
+
+fn corners(sides: [Side]) -> List<Point> {
+  var points = List<Point>()
+  for i, first in sides {
+    for second in sides[..i] { points.append(meetings(first, second)) }
+  }
+
+  points.filter(point => holds(sides, point))
+}
+
+fn holds(sides: [Side], point: Point) -> Bool { sides.all(side => side.depth(point) >= -1e-9) }
 
 fn toward(degrees: F64) -> Point {
   vec2((degrees * pi / 180.0).cos(), (degrees * pi / 180.0).sin())

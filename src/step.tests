@@ -75,6 +75,15 @@ fn spare_span(part: Part, index: Size, unmade: [Size]) -> F64 {
   nearest - half_widths[index] + to_corner - F64(part.brake.die_opening) / 2.0 / half_angle.cos()
 }
 
+// The part as the punch leaves it.
+fn after_stroke(take part: Part, index: Size) -> Part {
+  if part.bends[index].angle > 135 {
+    part.set_bend(index, Bend { ..part.bends[index], angle: 135 })
+  }
+
+  part
+}
+
 fn share(metal: [Solid], obstacles: [Solid], diameter: F64) -> Bool {
   metal.any(a => obstacles.any(b => a != b and a.shares(b, diameter)))
 }
@@ -90,11 +99,7 @@ fn check_failure(part: Part, index: Size, unmade: [Size]) {
 
   expect spare_span(part, index, unmade) > -1e-8
 
-  var stroke = part
-  if part.bends[index].angle > 135 {
-    stroke.set_bend(index, Bend { ..part.bends[index], angle: 135 })
-  }
-
+  stroke = after_stroke(part, index)
   laid = solids.of(part, unmade + [index])
   (metal, finished) = (solids.of(stroke, unmade), solids.of(part, unmade))
   (punch, die) = solids.tools(stroke, metal, index)
@@ -105,6 +110,8 @@ fn check_failure(part: Part, index: Size, unmade: [Size]) {
       :hits_die => share(laid, [solids.die_at_start(part, laid, index)], diameter)
         or share(metal, die, diameter)
       else => share(finished, finished, diameter)
+        or share(metal, metal, diameter)
+        or solids.pass_through(part, metal, index, diameter)
     }
 
     expect is_hit == (found == kind)
@@ -143,7 +150,20 @@ test "it agrees with that model right up to where each failure begins" (seed: u6
   rng.shuffle(edit bends)
   (index, unmade) = (bends[0], bends.last_items(rng.below(3)))
 
-  var (failing, other, section) = draw_pair(edit rng, kind, index, unmade)
+  (failing, other, section) = draw_pair(edit rng, kind, index, unmade)
+  check_boundary(failing, other, section, index, unmade)
+}
+
+// Two parts differ in one section, and their step ends differently. This brings them to within a
+// millionth of a millimeter of each other, and checks both.
+fn check_boundary(
+  take failing: Part,
+  take other: Part,
+  section: Size,
+  index: Size,
+  unmade: [Size],
+) {
+  kind = failure(failing, index, unmade)
   while (failing.sections[section].units - other.sections[section].units).abs() > 1 {
     halfway = (failing.sections[section].units + other.sections[section].units) / 2
     var between = failing
@@ -153,4 +173,39 @@ test "it agrees with that model right up to where each failure begins" (seed: u6
 
   check_failure(failing, index, unmade)
   check_failure(other, index, unmade)
+}
+
+// Draws a part that doesn't cross itself, though the model says that closing bend `index` does. Its
+// step clears the tools, so there's nothing else wrong with it.
+fn draw_blocked_closing(edit rng: Rng, bend_count: Size, index: Size) -> Part {
+  loop {
+    var part = samples.draw(edit rng, bend_count)
+    angle: Angle = if rng.below(2) == 0 { 180 } else { Angle(136 + rng.below(44)) }
+    part.set_bend(index, Bend { ..part.bends[index], angle })
+    if flat.unfold(part) is none { continue }
+    if crossing.find(part) is not none { continue }
+    if failure(part, index, []) is some(:cannot_span | :hits_punch | :hits_die) { continue }
+
+    metal = solids.of(after_stroke(part, index))
+    if share(metal, metal, 0.001) or solids.pass_through(part, metal, index, 0.001) { return part }
+  }
+}
+
+type ClosingCount = Int where 2 <= it <= 5
+
+// Few drawn steps go wrong in the closing alone, so this looks for them.
+test "no bend is closed through other metal, right up to where it would clear it" (
+  seed: u64,
+  count: ClosingCount,
+) {
+  var rng = random.new(seed)
+  index = rng.below(count)
+  blocked = draw_blocked_closing(edit rng, count, index)
+  expect failure(blocked, index, []) == :folds_into_itself
+
+  for section in 0..blocked.sections.size {
+    var other = blocked
+    handbook.draw_section(edit rng, edit other, section)
+    if failure(other, index, []) is none { check_boundary(blocked, other, section, index, []) }
+  }
 }
