@@ -16,7 +16,7 @@
 10. I'm told that no order works only when none does.
 11. The brake never changes a flat length or a centerline.
 12. The table's screen and the list give the same order.
-13. No step of a ready part starts inside the die.
+13. No step of a ready part starts inside the die, or closes a bend through other metal.
 
 ## Other rules
 - A length is at most 100 m, and a sheet is at least 0.01 mm thick. An angle is over 0° and at most 180°, and a K-factor is from 0 to 1. With no die, there's no limit on the number of bends.
@@ -49,6 +49,7 @@
 - At a step's start its bend lies flat, and the die fills all that's below the sheet, out to half the opening on each side of the centerline. Metal that overlaps the die then, or at the stroke's end, hits the die.
 - At the stroke's end the bend is a V, rounded by its radius, whose sides rise equally and are carried on without end. The punch fills all that's above its inside face, out to half the punch's thickness. The die fills all that's below its outside face, out to half the opening. It has no shoulders, since its body differs from brake to brake.
 - A step fails for the first of these: it can't span the die, it hits the punch, it hits the die, or it folds the part into itself. For the first three, a bend of over 135° counts as 135°, with the same radius and straights.
+- A step folds the part into itself if the part crosses itself once the step is finished or, for a bend that's closed, at any angle from 135° to its own, with the same radius and straights.
 - To span the die, the flat metal on each side, up to the blank's edge or a folded bend, has to be at least (opening/2 − (R+T) × sin(angle/2)) / cos(angle/2). Metal may touch the punch and the die as it may touch itself, but that 0.001 mm isn't taken off the span.
 - An order is sought only for a part that's otherwise ready, and such a part is DO NOT CUT if it has a die and over 10 bends.
 - A bend of over 135° has to be closed, and it waits once for each bend of at most 135° that's made before it. Of the orders that work, the one with the fewest waits in all is chosen, so the bends to be closed all come first whenever they can. After that it's the one that turns the sheet over least often, over the whole order, and then the one with the lowest first bend, second bend and so on.

@@ -57,7 +57,8 @@ If no order works, the part is DO NOT CUT, and the reason names a bend that can'
 - One test bend counts for every angle and radius in that sheet, though real metal's K-factor varies with them.
 - With no die, the tooling is one number, which is compared with each section's outside length. READY TO CUT then doesn't promise that the brake can hold or clear the part.
 - An order is found for at most 10 bends. With a die and more than that, the part is DO NOT CUT.
-- A step is checked against the die as the sheet is laid on it, against both tools at the end of the stroke, and for a crossing once it's finished. The swing, the closing of a bend of over 135° and the brake's frame aren't checked. The punch is taken to be straight.
+- A step is checked against the die as the sheet is laid on it, against both tools at the end of the stroke, and for a crossing once it's finished and at every angle while a bend of over 135° is closed.
+- Still unchecked at the brake: the swing between the stroke's start and its end, the punch at the start, getting the part in and out, whatever tool closes a bend, and the brake's frame. The punch is taken to be straight.
 - The die is taken to end at its opening, since its body differs from brake to brake. So a flange that hangs just outside the opening passes, and could still land on the die.
 - An open file isn't watched. You see and print the part that's on your own screen, even if someone else has changed the file.
 

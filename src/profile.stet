@@ -44,6 +44,14 @@ pub fn Piece.halves(self) -> [Piece; 2] {
   [first, Piece { ..first, start: first.point_at(1.0), heading: first.heading_at(1.0) }]
 }
 
+pub fn Piece.turned(self, pivot: Point, angle: F64) -> Piece {
+  Piece {
+    ..self,
+    start: pivot + (@start - pivot).rotate(unit_vector(angle)),
+    heading: @heading + angle,
+  }
+}
+
 // Returns the pieces in order. None of them turns by more than a right angle. The bends in `unmade`
 // lie flat, each as long as its allowance.
 pub fn fold(part: Part, unmade: [Size] = []) -> List<Piece> {

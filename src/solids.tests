@@ -144,7 +144,8 @@ fn outermost(sides: [Side], center: Point) -> List<Point> {
   points.filter(point => holds(sides, point))
 }
 
-// Whether a point reaches a solid's edge as it turns about `center`, counterclockwise if `way` is 1.
+// Whether a point reaches a solid's edge as it turns about `center`, counterclockwise if `way`
+// is 1.
 fn turns_into(point: Point, sides: [Side], center: Point, way: F64, sweep: F64) -> Bool {
   arm = point - center
   sides.flat_map(side => meetings(side, :within(center, arm.length()))).any(end => {

@@ -47,7 +47,8 @@ pub fn failure(part: Part, index: Size, unmade: [Size]) -> Failure? {
   if not spans_die(stroke, index, unmade) { return :cannot_span }
 
   pieces = profile.fold(stroke, unmade)
-  curve = first_piece(pieces, index)
+  at = find_bend(pieces, index)
+  curve = pieces[at]
   vee = Vee.new(stroke.bends[index], curve)
 
   // The tools are shaped to the bend's own curve, so that only touches them.
@@ -57,17 +58,27 @@ pub fn failure(part: Part, index: Size, unmade: [Size]) -> Failure? {
   if hulls.any(hull => vee.is_hit(:die, die, hull)) { return :hits_die }
   if starts_in_die(part, index, unmade) { return :hits_die }
   if crossing.find(part, unmade) is not none { return :folds_into_itself }
+  if not needs_closing(part.bends[index]) { return none }
+
+  // Closing turns all that's after the curve about its center. The curve itself only grows, and
+  // the finished part has the whole of it.
+  closing = part.bends[index].radians() - stroke.bends[index].radians()
+  if crossing.collides(hulls[..at], hulls[at..], vee.center, closing * curve.turn.sign()) {
+    return :folds_into_itself
+  }
+
   none
 }
 
-fn first_piece(pieces: [Piece], index: Size) -> Piece {
-  pieces.first_where(piece => piece.place == :bend(index)) else panic("every bend has metal")
+// Returns the position of the bend's first piece.
+fn find_bend(pieces: [Piece], index: Size) -> Size {
+  pieces.find_where(piece => piece.place == :bend(index)) else panic("every bend has metal")
 }
 
 // Whether metal is in the die's way as the sheet is laid on it, with the bend still flat.
 fn starts_in_die(part: Part, index: Size, unmade: [Size]) -> Bool {
   pieces = profile.fold(part, unmade + [index])
-  vee = Vee.flat(part.bends[index], first_piece(pieces, index))
+  vee = Vee.flat(part.bends[index], pieces[find_bend(pieces, index)])
   pieces.any(piece => vee.is_hit(:die, F64(part.brake.die_opening), Hull.new(piece)))
 }
 

@@ -96,3 +96,9 @@ check_search([100] * 11, zigzag([10] * 5, radius=1.5), order="1,3,5,7,9,2,4,6,8,
 lipped = zigzag([10] * 5, radius=1.5)
 lipped[0]["angle"] = lipped[-1]["angle"] = 140
 check_search([20] + [200] * 9 + [20], lipped, order="1,10,2,4,6,8,3,5,7,9,")
+
+# Here they're hems, which are followed all the way shut, and then lie against their sections.
+hemmed = zigzag([10] * 5, radius=1.5)
+for hem in hemmed[0], hemmed[-1]:
+    hem.update(angle=180, radius=0)
+check_search([20] + [200] * 9 + [20], hemmed, order="1,10,2,4,6,8,3,5,7,9,")
