@@ -25,14 +25,11 @@ pub type Hull {
 
 // A curve's hull has its two ends, the chord of its inside, and the two tangents of its outside.
 pub fn Hull.new(piece: Piece) -> Hull {
+  if piece.turn == 0.0 { return Hull.of_straight(piece) }
+
   half = piece.thickness / 2.0
   sweep = piece.turn.abs()
-  slack = if sweep == 0.0 {
-    0.0
-  } else {
-    (piece.length / sweep + half) * (1.0 / (sweep / 2.0).cos() - 1.0)
-  }
-
+  slack = (piece.length / sweep + half) * (1.0 / (sweep / 2.0).cos() - 1.0)
   corners = [
     piece.point_at(0.0, half),
     piece.point_at(0.0, -half),
@@ -44,6 +41,20 @@ pub fn Hull.new(piece: Piece) -> Hull {
   chord = unit_vector(piece.heading_at(0.5))
   axes = [start, end, start.perpendicular(), end.perpendicular(), chord.perpendicular()]
   Hull { piece, corners, axes, slack }
+}
+
+// Most pieces are straight, and need only one sine and cosine, which is where a search's time goes.
+fn Hull.of_straight(piece: Piece) -> Hull {
+  along = unit_vector(piece.heading)
+  across = along.perpendicular()
+  (start, end) = (piece.start, piece.start + along * piece.length)
+  to_face = across * (piece.thickness / 2.0)
+  Hull {
+    piece,
+    corners: [start + to_face, start - to_face, end + to_face, end - to_face, start.mix(end, 0.5)],
+    axes: [along, along, across, across, across],
+    slack: 0.0,
+  }
 }
 
 // Whether it's close enough to its metal to stand for it.
