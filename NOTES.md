@@ -1,7 +1,7 @@
 # Notes
 
 ## Open questions about the spec
-- Which order is wanted if the bends to be closed can't all come first? The ticket doesn't say, and it happens: a 45 mm hem down, 50 mm from a wall up, would hit the die when the wall is bent. By rule 10 such a part is still ready, so it gets the order that comes nearest, by the count of waits below. That may mean setting up for closing twice where another order would do it once, later on.
+None.
 
 ## Rules that must always hold
 1. The length I'm told to cut is the straight portions plus the bend allowances. Only what's shown to me is rounded.
@@ -52,6 +52,6 @@
 - A step folds the part into itself if the part crosses itself once the step is finished or, for a bend that's closed, at any angle from 135° to its own, with the same radius and straights.
 - To span the die, the flat metal on each side, up to the blank's edge or a folded bend, has to be at least (opening/2 − (R+T) × sin(angle/2)) / cos(angle/2). Metal may touch the punch and the die as it may touch itself, but that 0.001 mm isn't taken off the span.
 - An order is sought only for a part that's otherwise ready, and such a part is DO NOT CUT if it has a die and over 10 bends.
-- A bend of over 135° has to be closed, and it waits once for each bend of at most 135° that's made before it. Of the orders that work, the one with the fewest waits in all is chosen, so the bends to be closed all come first whenever they can. After that it's the one that turns the sheet over least often, over the whole order, and then the one with the lowest first bend, second bend and so on.
+- A bend of over 135° has to be closed, and it waits once for each bend of at most 135° that's made before it. Of the orders that work, the one with the fewest waits in all is chosen, so the bends to be closed all come first whenever they can. If they can't, the fewest waits still win, even if that means setting up for closing twice. After that it's the one that turns the sheet over least often, over the whole order, and then the one with the lowest first bend, second bend and so on.
 - If no order works, the reason names and flags the lowest bend that's left after the longest run of steps that works, with its failure as the next step. Runs of one length go by lowest bends alone.
 - With a die set, the list gives the die and the punch after its marks, even under DO NOT CUT. Only a ready part has steps, or an order on the table's screen.

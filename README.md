@@ -40,7 +40,7 @@ Many drawings give a length to the corner where the outside faces would meet. Be
 ## The press brake
 A part starts with no die, and the screen says "brake not checked". A die has to open to at least 6T, and 2(R + T) for each bend. Once a part with a die is otherwise ready, the program looks for an order in which every bend spans the die, clears the punch and the die, and doesn't fold the part into itself. Of the orders that work, it chooses by these, in turn:
 
-1. Bends of over 135°, such as hems, have to be closed, and come before the others. If they can't all come first, it goes by the fewest waits in all, where each has one wait for every bend of at most 135° that's made before it.
+1. Bends of over 135°, such as hems, have to be closed, and come before the others. If they can't all come first, it goes by the fewest waits in all, where each has one wait for every bend of at most 135° that's made before it. That may mean setting up for closing twice.
 2. The sheet is turned over least often, over the whole order.
 3. The first bend is the lowest, then the second, and so on.
 

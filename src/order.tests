@@ -55,6 +55,14 @@ test "a hem that has to wait doesn't hold back another, and waits no longer than
   expect find(with_hems([45, 50, 150, 40, 12], [-180, 90, 90, 180])) == in_order([4, 2, 1, 3])
 }
 
+test "the fewest waits win, even if that means setting up for closing twice" {
+  part = with_hems([45, 50, 80, 12], [-180, 90, -180])
+  expect find(part) == in_order([3, 2, 1])
+
+  // Bend 2 first, and then both hems together, would work too.
+  expect all_runs(part, [1]).any(run => run.size == 3)
+}
+
 test "the bend that's named is the lowest one left after the longest run" {
   expect find(bent([50, 20, 80, 80], [180, -180, 180])) == stuck_at(1, :hits_die)
   expect find(bent([50, 20, 60, 20, 150], [135, -90, -180, 180])) == stuck_at(2, :hits_punch)
