@@ -15,6 +15,8 @@ const up = "\x1b[A"
 const down = "\x1b[B"
 const right = "\x1b[C"
 const left = "\x1b[D"
+const home = "\x1b[H"
+const backspace = "\x7f"
 const escape = "\x1b"
 
 fn render(edit session: ui.Session, edit app: App) -> tui.Frame {
@@ -64,6 +66,25 @@ test "typing replaces a cell, and moving on accepts it" {
   expect part_after(keys) == Part.new(40, [(Bend { angle: 45, direction: :down, radius: 3 }, 60)])
   expect part_after("40{down}60{up}70\r").sections == [70, 60]
   expect shows(screen_after("100\r"), "Flat length 127.39 mm")
+}
+
+test "Left goes back within a value, so that a correction stays in its cell" {
+  keys = "{down}35{left}{backspace}4\r"
+  expect part_after(keys) == Part.new(50, [(Bend {}, 45)])
+  expect shows(screen_after(keys), "Flat length 92.39 mm")
+
+  expect part_after("t12{left}.\r").material.thickness == 1.2
+  expect shows(screen_after("t12{left}.\r"), "Flat length 77.79 mm")
+}
+
+test "Right stays within a value once Left or Home has been pressed in it" {
+  expect part_after("35{each(left, home)}{right}{right}0\r") == Part.new(350, [(Bend {}, 30)])
+}
+
+test "until then Right accepts the value and moves on, whatever was pressed in the last one" {
+  keys = each("60{right}45{right}2\r", "0{left}6\t45{right}2\r")
+  expect part_after(keys) == Part.new(60, [(Bend { angle: 45, radius: 2 }, 30)])
+  expect shows(screen_after(keys), "Flat length 89.19 mm")
 }
 
 test "t and k set the material" {
