@@ -17,6 +17,7 @@ None.
 11. The brake never changes a flat length or a centerline.
 12. The table's screen and the list give the same order.
 13. No step of a ready part starts inside the die, or closes a bend through other metal.
+14. A number that I type goes whole into the cell that I chose, or is refused.
 
 ## Other rules
 - A length is at most 100 m, and a sheet is at least 0.01 mm thick. An angle is over 0° and at most 180°, and a K-factor is from 0 to 1. With no die, there's no limit on the number of bends.
@@ -35,6 +36,7 @@ None.
 - One test bend counts for every angle and radius in that sheet. A saved part keeps its K-factor and its label, whatever test they came from.
 - Up folds toward the marked face, which is the top of section 1 in the sketch.
 - The sketch labels the reference edge and the first ten flagged sections even where it's crowded, as close by as there's room. Other numbers may be left out. All flagged metal is red.
+- Left never accepts a value that's being typed, whatever key is held with it. With Ctrl or Alt it goes back a word, and with Shift it does nothing.
 - A new row copies the selected one. The material, the tooling, the brake and the unit belong to the part, and are saved with it.
 - A file's lengths are in millimeters, whatever its unit. A setting or a bend's field that it leaves out takes the starting bracket's value.
 - A file that isn't a valid part is left alone, and so is one that someone else changed after it was opened. Saving carries on if the file comes to hold just what's on my screen, or what I last opened or saved.

@@ -23,7 +23,12 @@ pub type Field =
   | punch_thickness
 
 // A value that's being typed. The part doesn't change until it's accepted.
-pub data Entry { field: Field, text: Text }
+pub data Entry {
+  field: Field,
+  text: Text,
+  // Whether Left or Home has been pressed in it, after which Right stays within it too.
+  has_gone_back: Bool = false,
+}
 
 pub type Mode = browsing | typing(Entry) | calibrating(Form) | reading_list
 
@@ -139,7 +144,7 @@ spec fn is_valid(entry: Entry, unit: Unit) -> Bool {
 
 // Whether `now` has the entry's value in its field, and is otherwise as it `was`.
 spec fn is_entered(now: Part, was: Part, row: Size, entry: Entry) -> Bool {
-  Entry { field, text } = entry
+  Entry { field, text, .. } = entry
   unit = was.unit
   now.unit == unit
     and now.bends.size == was.bends.size

@@ -23,10 +23,16 @@ pub const theme = ui.Theme {
 // This runs again after every key or timer, so change the state only inside a handler, such as
 // `if ui.is_pressed(…)`.
 pub fn show(edit app: App) {
-  // The keys that move are taken first, so that they work while a value is being typed too.
+  // The keys that move are taken first, so that they work while a value is being typed too. Those
+  // that move within the value are left for its input.
   ui.intercept_keys(event => {
     app.warning.clear()
     if app.mode is not :browsing | :typing(_) { return false }
+    if edit app.mode is :typing(entry) {
+      if event is :key(:left | :home, _) { entry.has_gone_back = true }
+      if entry.has_gone_back and event is :key(:left | :right, _) { return false }
+    }
+
     app.move(bend_table.step_for(event) else return false)
     true
   })

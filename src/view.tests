@@ -87,6 +87,10 @@ test "until then Right accepts the value and moves on, whatever was pressed in t
   expect shows(screen_after(keys), "Flat length 89.19 mm")
 }
 
+test "a new value has its cursor at the end, even if it begins as the last one did" {
+  expect part_after("3{left}{each("\t", "\r\t")}35\r") == Part.new(3, [(Bend { angle: 35 }, 30)])
+}
+
 test "t and k set the material" {
   expect part_after("t2\rk.33\r").material == Material { thickness: 2, k_factor: 0.33 }
 }
