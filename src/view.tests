@@ -91,6 +91,33 @@ test "a new value has its cursor at the end, even if it begins as the last one d
   expect part_after("3{left}{each("\t", "\r\t")}35\r") == Part.new(3, [(Bend { angle: 35 }, 30)])
 }
 
+// What a terminal sends for a click, where the top left corner is 1, 1.
+fn click(column: Int, row: Int) -> Text { "\x1b[<0;{column};{row}M\x1b[<0;{column};{row}m" }
+
+const bend_1_angle = click(16, 5)
+const bend_1_way = click(20, 5)
+const section_2_length = click(11, 6)
+
+test "a click selects the cell that the next number goes to" {
+  expect selected_after(bend_1_angle) == "90°"
+  expect part_after("{bend_1_angle}45\r") == Part.new(50, [(Bend { angle: 45 }, 30)])
+  expect shows(screen_after("{bend_1_angle}45\r"), "Flat length 79.21 mm")
+}
+
+test "a click accepts what's being typed, on a cell or elsewhere in a row" {
+  keys = "35{section_2_length}40\r"
+  expect part_after(keys).sections == [35, 40] and shows(screen_after(keys), "Flat length 72.39 mm")
+  expect part_after("{down}35{bend_1_way}40\r").sections == [40, 35]
+}
+
+test "a value that's refused stays open after a click" {
+  keys = "0{section_2_length}"
+  expect part_after(keys) == Part.bracket()
+  expect shows(screen_after(keys), "That length has to be more than 0.")
+  expect shows(screen_after(keys), "Outside length of section 1 (mm): 0")
+  expect part_after("{keys}{backspace}60\r").sections == [60, 30]
+}
+
 test "t and k set the material" {
   expect part_after("t2\rk.33\r").material == Material { thickness: 2, k_factor: 0.33 }
 }
