@@ -1,10 +1,16 @@
-// Compares where typed numbers end up with a slow model of the table's keys.
+// Compares where typed numbers end up with a slow model of the table's keys and clicks.
 import ./bend { Angle, Bend }
 import ./length { Dimension }
 import ./part { OutsideLength, Part }
 import ./view
 
 type Digit = Int where 0 <= it <= 9
+
+type Row = Int where 0 <= it <= 2
+
+// How far a click is along the table's headings. The marks come last, and are at least 6 wide.
+const headings = " # Outside Angle Way  Radius "
+type Offset = Int where 0 <= it < headings.size + 6
 
 type Action =
   | digit(Digit)
@@ -20,6 +26,7 @@ type Action =
   | up
   | down
   | setting
+  | click(Row, Offset)
 
 // The value that's being typed, on each side of the cursor. `slot` is where it's meant to go.
 type Draft { slot: Size, before: Text = "", after: Text = "", has_gone_back: Bool = false }
@@ -103,7 +110,16 @@ fn Model.apply(edit self, action: Action) {
     :down => @move_to(@selected + 3)
     :home => @move_to(@selected % 3)
     :end => @move_to(last_cell)
+    :click(row, offset) => @move_to(3 * row + (column_at(offset) else @selected % 3))
   }
+}
+
+fn column_at(offset: Offset) -> Int? {
+  titles: List<Str> = ["Outside", "Angle", "Radius"]
+  titles.find_where(title => {
+    start = headings.find_bytes(title) else panic("it's a heading")
+    start <= offset < start + title.size
+  })
 }
 
 fn keys_for(action: Action) -> Text {
@@ -121,6 +137,7 @@ fn keys_for(action: Action) -> Text {
     :back_tab => "\x1b[Z"
     :up => "\x1b[A"
     :down => "\x1b[B"
+    :click(row, offset) => "\x1b[<0;{offset + 2};{row + 5}M\x1b[<0;{offset + 2};{row + 5}m"
   }
 }
 
@@ -129,7 +146,7 @@ fn render(edit session: ui.Session, edit app: App) -> tui.Frame {
 }
 
 fn check(edit session: ui.Session, edit app: App, model: Model) {
-  _ = render(edit session, edit app)
+  expect render(edit session, edit app).text().lines()[3].starts_with("│{headings}")
   expect app.plan.part == model.part()
   expect 3 * app.row + Int(app.column) == model.selected
   open: Text? = if app.mode is :typing(entry) { entry.text } else { none }
