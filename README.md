@@ -16,6 +16,7 @@ Quitting with `q` prints the marking list too. `--list` exits with 3 if the part
 | Arrows, Tab | Move between cells. A row is a section and the bend after it. |
 | A number | Replaces the cell, as `12.5` or `1 3/16`. Enter or moving on accepts it, and Esc cancels. |
 | Left, Home | While a cell or a setting is being typed, move back within it. From then on Right stays within it too. |
+| A click | Selects a length, an angle or a radius, or elsewhere in a row, that row. Like Up and Down, it first accepts what's being typed, and a value that's refused stays open and stops the move. |
 | `a`, `x` | Add a row, or remove one |
 | `f` | Flip the row's bend between up and down |
 | `t`, `k`, `s` | Set the thickness, the K-factor, or the shortest section that the tooling can bend |

@@ -11,8 +11,8 @@ import ./typed
 // The cells of a row that can be typed in.
 pub type Column = outside | angle | radius
 
-// `next` and `previous` go through the cells in reading order.
-pub type Step = up | down | next | previous
+// `next` and `previous` go through the cells in reading order, and `to` goes straight to one.
+pub type Step = up | down | next | previous | to(row: Size, Column)
 
 pub type Field =
   | cell(Column)
@@ -81,6 +81,12 @@ pub fn App.select(edit self, row: Size, column: Column) {
 pub fn App.move(edit self, step: Step) {
   claim has_taken_entry(@plan.part, old self)
 
+  // A value that's still open is still for the same cell.
+  claim if @mode is :typing(_) { (@mode, @row, @column) == old (@mode, @row, @column) }
+  claim if @mode is :browsing and step is :to(row, column) and row < @plan.part.bends.size {
+    @row == row and @column == column
+  }
+
   if not @accept_entry() { return }
   match (step, @column) {
     (:up, _) => if @row > 0 { @select(@row - 1, @column) }
@@ -90,6 +96,7 @@ pub fn App.move(edit self, step: Step) {
     (:next, :radius) => @select(@row + 1, :outside)
     (:previous, :angle) => @select(@row, :outside)
     (:previous, :outside) => if @row > 0 { @select(@row - 1, :radius) }
+    (:to(row, column), _) => @select(row, column)
   }
 }
 

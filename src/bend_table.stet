@@ -1,4 +1,4 @@
-// The table of sections and bends, and the keys that work on it.
+// The table of sections and bends, and the keys and clicks that work on it.
 import extra/term_ui as ui
 import extra/tui { Event, Style }
 import ./app { App, Column, Step }
@@ -20,28 +20,43 @@ pub fn show(edit app: App) {
   })
 
   // A column is as wide as its widest cell, so that no digit is cut off.
-  widths = Heading.all.map(heading => {
+  widths: List<Size> = Heading.all.map(heading => {
     max(rows.map(cells => cells[Int(heading)].char_count()).max() else 0, heading.min_width)
-  })
-
-  columns = Heading.all.map(heading => {
-    width: ui.Length = :fixed(widths[Int(heading)])
-    ui.TableColumn { title: heading.title, width, align: heading.align }
   })
 
   // Besides the columns, there are the gaps between them, a scrollbar and two borders.
   width = widths.sum() + (widths.size - 1) + 3
   ui.panel("Sections and bends", width: :fixed(width), () => {
-    row = ui.table_list("table", columns, rows.size, app.row, (row, column) => {
-      heading = Heading.all[column]
-      color: tui.Color = if is_flagged(app.plan, row) { :red } else { :usual }
-      style = Style { color, reverse: row == app.row and heading.column == app.column }
-      ui.label(rows[row][column], style: style, align: heading.align)
+    ui.row(gap: 1, style: Style { bold: true }, () => {
+      for heading in Heading.all { cell(heading.title, heading, widths) }
     })
 
-    // A value that's being typed belongs to the selected row, so a click mustn't move it.
-    if app.mode is :browsing { app.select(row, app.column) }
+    // A `table_list` would keep the clicks between its columns to itself.
+    var clicked: Step? = none
+    selected = ui.list("table", rows.size, app.row, row => ui.row(gap: 1, () => {
+      if ui.is_clicked() { clicked = :to(row, app.column) }
+      color: tui.Color = if is_flagged(app.plan, row) { :red } else { :usual }
+      for heading in Heading.all {
+        style = Style { color, reverse: row == app.row and heading.column == app.column }
+        ui.row(() => {
+          cell(rows[row][Int(heading)], heading, widths, style)
+          if heading.column is some(column) and ui.is_clicked() { clicked = :to(row, column) }
+        })
+      }
+    }))
+
+    if clicked is some(step) {
+      app.warning.clear()
+      app.move(step)
+    } else if app.mode is :browsing {
+      // A value that's being typed belongs to the selected row, so the wheel mustn't move it.
+      app.select(selected, app.column)
+    }
   })
+}
+
+fn cell(text: Str, heading: Heading, widths: [Size], style: Style = Style {}) {
+  ui.label(text, style: style, align: heading.align, width: :fixed(widths[Int(heading)]))
 }
 
 pub fn step_for(event: Event) -> Step? {

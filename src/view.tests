@@ -118,6 +118,23 @@ test "a value that's refused stays open after a click" {
   expect part_after("{keys}{backspace}60\r").sections == [60, 30]
 }
 
+test "a click in a table that's scrolled goes by the row that's shown there" {
+  scrolled = "a".repeat(40)
+  top = table_rows(screen_after(scrolled))[0][0].trim_prefix("!")
+  expect top != "1"
+  expect shows(
+    screen_after("{scrolled}{click(17, 5)}4"),
+    "Angle of bend {top} (degrees from flat): 4",
+  )
+}
+
+test "the wheel moves only while nothing is being typed, and a click not under the dialog" {
+  wheel = "\x1b[<65;11;5M"
+  expect part_after("{wheel}7\r").sections == [50, 7]
+  expect part_after("7{wheel}\r").sections == [7, 30]
+  expect selected_after("c{click(5, 6)}{escape}") == "50"
+}
+
 test "t and k set the material" {
   expect part_after("t2\rk.33\r").material == Material { thickness: 2, k_factor: 0.33 }
 }
