@@ -24,6 +24,15 @@ test "q puts the terminal back and prints the marking list" {
   expect Fs.files.is_empty()
 }
 
+test "Q quits too, from the table or the marking list" {
+  run_as_written()
+  Env.arguments = []
+  Stdin.after(1s, "exit\r\x1b")
+  Stdin.after(2s, each("Q", "MQ"))
+  Stdin.after(3s, "\x03")
+  expect main() == 0 and Stdout.out.contains("Flat length: 77.39 mm")
+}
+
 test "Ctrl-C isn't a success, but the work is saved" {
   run_as_written()
   Stdin.after(1s, "60\r\x03")

@@ -169,6 +169,18 @@ test "letters that are typed into a value aren't commands" {
   expect shows(screen_after("5fq\r"), "Type a length such as 12.5")
 }
 
+test "Caps Lock doesn't send a setting to the table" {
+  expect part_after("D12\r") == part_after("d12\r")
+  expect shows(screen_after("D12\r"), "READY TO CUT Flat length 77.39 mm Order: 1")
+}
+
+test "a value that starts with a stray key is refused whole" {
+  keys = each("\t\t,8\r", "exit\r")
+  expect part_after(keys) == Part.bracket()
+  expect shows(screen_after(keys), "Type a length such as 12.5 or 1 3/16.")
+  expect shows(screen_after("{keys}{escape}M"), "Marking list")
+}
+
 test "Page Down doesn't send a value to another row" {
   expect part_after("7\x1b[6~\r").sections == [7, 30]
 }
