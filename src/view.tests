@@ -181,6 +181,39 @@ test "a value that starts with a stray key is refused whole" {
   expect shows(screen_after("{keys}{escape}M"), "Marking list")
 }
 
+const commands_on_table = "acdfikmpqstux"
+
+// What these keys leave on the screen and in the part, and whether they quit.
+fn outcome_of(keys: Str) -> (Text, Part, Bool) {
+  var app = App.new(Part.bracket()), session = ui.Session.new((80, 24), theme)
+  session.send_keys(keys)
+  screen = render(edit session, edit app).text()
+  (screen, app.plan.part, session.has_quit())
+}
+
+test "a capital does what its small letter's command does, on the table and in the marking list" {
+  (before, letter) = (each("", "60\r", "m"), each(commands_on_table.char_list()))
+  expect outcome_of("{before}{letter.upper_ascii()}") == outcome_of("{before}{letter}")
+}
+
+fn check_first_key(key: Char) {
+  if commands_on_table.contains("{key.lower_ascii()}") { return }
+  (app, _) = run_keys("\t\t{key}8")
+  expect app.plan.part == Part.bracket()
+  expect app.mode is :typing(entry)
+    and entry.field == :cell(:radius)
+    and entry.text == if key == ' ' { "8" } else { "{key}8" }
+}
+
+test "every key on the keyboard is a command or a space, or is kept with the digits after it" {
+  keyboard = List.filled_by(95, i => Char(u8(32 + i))) + "½é−٫、".char_list()
+  check_first_key(each(keyboard))
+}
+
+test "so is any other character that can be printed" (key: Char) {
+  if not key.is_unsafe_to_print() { check_first_key(key) }
+}
+
 test "Page Down doesn't send a value to another row" {
   expect part_after("7\x1b[6~\r").sections == [7, 30]
 }
