@@ -38,6 +38,7 @@ None.
 - The sketch labels the reference edge and the first ten flagged sections even where it's crowded, as close by as there's room. Other numbers may be left out. All flagged metal is red.
 - Left never accepts a value that's being typed, whatever key is held with it. With Ctrl or Alt it goes back a word, and with Shift it does nothing.
 - A click elsewhere in a row keeps the selected column. The wheel, Page Up and Page Down do nothing while a value is being typed.
+- On the table, a paste or a character that's pressed with Ctrl or Alt begins no value.
 - A new row copies the selected one. The material, the tooling, the brake and the unit belong to the part, and are saved with it.
 - A file's lengths are in millimeters, whatever its unit. A setting or a bend's field that it leaves out takes the starting bracket's value.
 - A file that isn't a valid part is left alone, and so is one that someone else changed after it was opened. Saving carries on if the file comes to hold just what's on my screen, or what I last opened or saved.

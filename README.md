@@ -27,6 +27,8 @@ Quitting with `q` prints the marking list too. `--list` exits with 3 if the part
 | `u` | Undo |
 | `q` | Quit |
 
+A capital does what its small letter does. On the table, any other character but a space begins a value as a digit does, so a slip such as `,8` is refused whole.
+
 It starts with a 50 by 30 bracket in 1.5 mm sheet, which is cut at 77.39 mm. Say that a strip 77.2 mm long folds into just that bracket in your material. Press `c`, enter `77.2`, `50` and `30`, and press Enter past the angle and the radius. The K-factor becomes 0.358, and the flat length 77.20 mm.
 
 ## The arithmetic

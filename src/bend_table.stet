@@ -3,6 +3,7 @@ import extra/term_ui as ui
 import extra/tui { Event, Style }
 import ./app { App, Column, Step }
 import ./bend
+import ./command
 import ./plan { Plan }
 
 table Heading | title: Str | min_width: Size | align: ui.Align | column: Column? {
@@ -71,13 +72,9 @@ pub fn step_for(event: Event) -> Step? {
 
 pub fn handle_keys(edit app: App) {
   if ui.is_pressed(:enter) { app.begin_entry(:cell(app.column)) }
-  for first in "0123456789.-".chars {
-    if ui.is_pressed(:char(first)) { app.begin_entry(:cell(app.column), "{first}") }
-  }
-
-  if ui.is_pressed(:char('a'), help: "add") { app.add_section() }
-  if ui.is_pressed(:char('x'), help: "remove") { app.remove_section() }
-  if ui.is_pressed(:char('f'), help: "flip") { app.flip_bend() }
+  if command.is_pressed('a', help: "add") { app.add_section() }
+  if command.is_pressed('x', help: "remove") { app.remove_section() }
+  if command.is_pressed('f', help: "flip") { app.flip_bend() }
 }
 
 fn is_flagged(plan: Plan, row: Size) -> Bool {

@@ -4,6 +4,7 @@ import extra/tui { Run, Style }
 import ./app { App }
 import ./bend_table
 import ./calibration_form { Form }
+import ./command
 import ./marking_list
 import ./plan { Plan }
 import ./sketch
@@ -129,19 +130,26 @@ fn message(app: App) {
 
 fn commands(edit app: App) {
   bend_table.handle_keys(edit app)
-  if ui.is_pressed(:char('u'), help: "undo") { app.undo() }
-  if ui.is_pressed(:char('t')) { app.begin_entry(:thickness) }
-  if ui.is_pressed(:char('k')) { app.begin_entry(:k_factor) }
-  if ui.is_pressed(:char('s')) { app.begin_entry(:shortest_section) }
-  if ui.is_pressed(:char('d')) { app.begin_entry(:die_opening) }
-  if ui.is_pressed(:char('p')) { app.begin_entry(:punch_thickness) }
-  if ui.is_pressed(:char('c'), help: "calibrate") {
-    app.mode = :calibrating(Form.new(app.plan.part))
-  }
+  if command.is_pressed('u', help: "undo") { app.undo() }
+  if command.is_pressed('t') { app.begin_entry(:thickness) }
+  if command.is_pressed('k') { app.begin_entry(:k_factor) }
+  if command.is_pressed('s') { app.begin_entry(:shortest_section) }
+  if command.is_pressed('d') { app.begin_entry(:die_opening) }
+  if command.is_pressed('p') { app.begin_entry(:punch_thickness) }
+  if command.is_pressed('c', help: "calibrate") { app.mode = :calibrating(Form.new(app.plan.part)) }
+  if command.is_pressed('m', help: "marks") { app.mode = :reading_list }
+  if command.is_pressed('i', help: "in/mm") { app.switch_unit() }
+  if command.is_pressed('q', help: "quit") { ui.quit() }
 
-  if ui.is_pressed(:char('m'), help: "marks") { app.mode = :reading_list }
-  if ui.is_pressed(:char('i'), help: "in/mm") { app.switch_unit() }
-  if ui.is_pressed(:char('q'), help: "quit") { ui.quit() }
+  // Any other character begins a value, so that `,8` is refused whole and isn't taken for 8. This
+  // has to come after the commands.
+  ui.on_event(event => {
+    :key(:char(first), :plain) = event else return false
+    if first == ' ' or first.is_unsafe_to_print() { return false }
+    app.begin_entry(:cell(app.column), "{first}")
+    true
+  })
+
   ui.key_help()
 }
 
@@ -191,7 +199,7 @@ fn list_panel(plan: Plan) {
 }
 
 fn list_commands(edit app: App) {
-  if ui.is_pressed(:escape, help: "back") or ui.is_pressed(:char('m')) { app.mode = :browsing }
-  if ui.is_pressed(:char('q'), help: "quit and print") { ui.quit() }
+  if ui.is_pressed(:escape, help: "back") or command.is_pressed('m') { app.mode = :browsing }
+  if command.is_pressed('q', help: "quit and print") { ui.quit() }
   ui.key_help()
 }

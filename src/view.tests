@@ -203,6 +203,7 @@ fn check_first_key(key: Char) {
   expect app.mode is :typing(entry)
     and entry.field == :cell(:radius)
     and entry.text == if key == ' ' { "8" } else { "{key}8" }
+  expect (part_after("\t\t{key}8\r") != Part.bracket()) == (key is '0'..='9' | '.' | '+' | ' ')
 }
 
 test "every key on the keyboard is a command or a space, or is kept with the digits after it" {
