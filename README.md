@@ -42,7 +42,7 @@ An angle is how far the metal turns from flat, so 90° is square and 180° is a 
 Many drawings give a length to the corner where the outside faces would meet. Beside a bend of over 90°, take (R + T) × (tan(angle / 2) − 1) off such a length before you enter it. The marking list gives that figure for each bend of over 90° and at most 170°. Past that, the corner is too far off.
 
 ## The press brake
-A part starts with no die, and the screen says "brake not checked". A die has to open to at least 6T, and 2(R + T) for each bend. Once a part with a die is otherwise ready, the program looks for an order in which every bend spans the die, clears the punch and the die, and doesn't fold the part into itself. Of the orders that work, it chooses by these, in turn:
+A part starts with no die, and the screen says "brake not checked". A die has to open to at least 6T, and 2(R + T) for each bend. Once a part with a die is otherwise ready, the program looks for an order in which every bend can be laid on the die, spans it, clears the punch and the die, and doesn't fold the part into itself, even as it's closed. Of the orders that work, it chooses by these, in turn:
 
 1. Bends of over 135°, such as hems, have to be closed, and come before the others. If they can't all come first, it goes by the fewest waits in all, where each has one wait for every bend of at most 135° that's made before it. That may mean setting up for closing twice.
 2. The sheet is turned over least often, over the whole order.
@@ -80,7 +80,8 @@ These proofs are about what the program works out. Reading keys, numbers and fil
   - If any order that works has all the bends of over 135° first, so does the one that's chosen.
   - No order that works has fewer waits, as they're counted under "The press brake". None with as few turns the sheet over less.
   - After each step, the search for a crossing finds nothing.
-  - Only tested: whether a step spans the die and clears the punch and the die, which these proofs take as given. So are the choice between orders that tie, and which bend and failure a reason names.
+  - Only tested: whether a step spans the die, clears the punch, clears the die at its start and its end, and closes its bend without passing through other metal, all of which these proofs take as given.
+  - Also only tested: the choice between orders that tie, and which bend and failure a reason names.
 - **The verdict** is READY TO CUT exactly when every section has room for its bends, none is too short for the tooling, no crossing is found and the brake doesn't hold the part back.
   - With a die set, a ready part has at most 10 bends, they all fit the die, and an order works.
   - Any other part is DO NOT CUT, with a sentence for each problem. The brake gets at most one, which comes last.
@@ -99,13 +100,14 @@ These proofs are about what the program works out. Reading keys, numbers and fil
   - Adding, removing or flipping a row keeps the other rows and the settings. Calibrating or switching units keeps every row.
   - Undo gives back the part as it was before each change, in order.
   - The flat length and the verdict are always for the part as it is now.
-  - Only tested: which values are accepted, and which key does what.
+  - If a move leaves a value open, that value and the selected cell are as they were.
+  - Only tested: which values are accepted, which key does what, and which cell a click is on.
 
 ## What's only tested
 - Setbacks, straights and rounding. Every line of the marking list's tables is read back for drawn parts, in both units, and its worked-out lengths and figures to take off are compared with the formulas above. So are the marks, figures and flat length of parts with up to 2,003 bends.
 - The folded shape, and whether two of its pieces overlap. These are compared with an exact model of the metal, at any angle and in sheet from 0.01 mm to 1 m thick, on both sides of the millionth of a millimeter where a crossing begins. They're also compared with a slow walk along the metal, and tried on hems, tubes and rings that just touch or just cross. That the crossing which is named is the first is tested too.
-- Whether a step fails, and why. This is compared with that exact model and a model of the tools, on both sides of the millionth of a millimeter where each kind of failure begins. The order that's chosen, or the bend that's named, is compared with trying every order of up to six bends. The longest search, of ten bends with and without some to close, is timed in the built program.
-- The screen. After random keys, the verdict, the flat length, the order, the reason, the line on where lengths end and every row in view, with its flag and its mark, are checked against the part, and the order against the marking list's steps. Every screen is checked for the verdict, the flat length and a failed save. Editing from the keyboard is compared with a plain list of rows.
+- Whether a step fails, and why. This is compared with that exact model and a model of the tools, on both sides of the millionth of a millimeter where each kind of failure begins. The model follows a bend through every angle as it's closed. The order that's chosen, or the bend that's named, is compared with trying every order of up to six bends. The longest search, of ten bends with and without some to close, is timed in the built program.
+- The screen. After random keys, the verdict, the flat length, the order, the reason, the line on where lengths end and every row in view, with its flag and its mark, are checked against the part, and the order against the marking list's steps. Every screen is checked for the verdict, the flat length and a failed save. Editing from the keyboard is compared with a plain list of rows, and typing, mending and clicking with a model of where each number should go. Every printable ASCII character is tried as the first key on the table, and so are other characters that are drawn.
 - Saving. Three members open and save one file in any order, and each save has to succeed or be refused as NOTES.md says. Failing disks are simulated.
 - Reading typed numbers, the calibration dialog, the sketch and its labels, and printing the list on quitting.
 
