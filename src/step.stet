@@ -60,8 +60,8 @@ pub fn failure(part: Part, index: Size, unmade: [Size]) -> Failure? {
   if crossing.find(part, unmade) is not none { return :folds_into_itself }
   if not needs_closing(part.bends[index]) { return none }
 
-  // Closing turns all that's after the curve about its center. The curve itself only grows, and
-  // the finished part has the whole of it.
+  // Closing turns all that's after the curve about its center, which is the hulls from `at` on. The
+  // curve itself only grows, and the finished part has the whole of it.
   closing = part.bends[index].radians() - stroke.bends[index].radians()
   if crossing.collides(hulls[..at], hulls[at..], vee.center, closing * curve.turn.sign()) {
     return :folds_into_itself
