@@ -2,7 +2,7 @@
 import ./bend { Angle, Bend }
 import ./length { Dimension }
 import ./part { OutsideLength, Part }
-import ./view
+import ./screens { Driver }
 
 type Digit = Int where 0 <= it <= 9
 
@@ -126,27 +126,24 @@ fn keys_for(action: Action) -> Text {
   match action {
     :digit(n) => "{n}"
     :setting => "s"
-    :left => "\x1b[D"
-    :right => "\x1b[C"
-    :home => "\x1b[H"
-    :end => "\x1b[F"
-    :backspace => "\x7f"
+    :left => screens.left
+    :right => screens.right
+    :home => screens.home
+    :end => screens.end
+    :backspace => screens.backspace
     :enter => "\r"
-    :escape => "\x1b"
+    :escape => screens.escape
     :tab => "\t"
-    :back_tab => "\x1b[Z"
-    :up => "\x1b[A"
-    :down => "\x1b[B"
-    :click(row, offset) => "\x1b[<0;{offset + 2};{row + 5}M\x1b[<0;{offset + 2};{row + 5}m"
+    :back_tab => screens.back_tab
+    :up => screens.up
+    :down => screens.down
+    :click(row, offset) => screens.click(offset + 2, row + 5)
   }
 }
 
-fn render(edit session: ui.Session, edit app: App) -> tui.Frame {
-  session.render((edit provider) => with ui.View = edit provider { view.show(edit app) })
-}
-
-fn check(edit session: ui.Session, edit app: App, model: Model) {
-  expect render(edit session, edit app).text().lines()[3].starts_with("│{headings}")
+fn check(edit driver: Driver, model: Model) {
+  expect driver.render().text().lines()[3].starts_with("│{headings}")
+  app = driver.app
   expect app.plan.part == model.part()
   expect 3 * app.row + Int(app.column) == model.selected
   open: Text? = if app.mode is :typing(entry) { entry.text } else { none }
@@ -166,12 +163,12 @@ test "a number goes whole into the cell that was chosen, or is refused" (
   }
 
   var model = Model {}
-  var app = App.new(model.part()), session = ui.Session.new((80, 24), view.theme)
+  var driver = Driver.new(model.part())
   for action in actions {
-    session.send_keys(keys_for(action))
+    driver.press(keys_for(action))
     model.apply(action)
-    if not is_fast { check(edit session, edit app, model) }
+    if not is_fast { check(edit driver, model) }
   }
 
-  check(edit session, edit app, model)
+  check(edit driver, model)
 }

@@ -1,4 +1,3 @@
-// A Session runs the view with no terminal.
 import random
 import ./app { Mode }
 import ./bend { Bend, Material }
@@ -10,38 +9,10 @@ import ./order
 import ./part { OutsideLength, Part }
 import ./profile
 import ./samples { bent, with_hems }
-
-const up = "\x1b[A"
-const down = "\x1b[B"
-const right = "\x1b[C"
-const left = "\x1b[D"
-const home = "\x1b[H"
-const backspace = "\x7f"
-const escape = "\x1b"
-
-fn render(edit session: ui.Session, edit app: App) -> tui.Frame {
-  session.render((edit provider) => with ui.View = edit provider { show(edit app) })
-}
-
-// Returns the state and the screen after these keys are typed.
-fn run_keys(keys: Str, part: Part = Part.bracket()) -> (App, tui.Frame) {
-  var app = App.new(part), session = ui.Session.new((80, 24), theme)
-  session.send_keys(keys, uses_alt: false)
-  frame = render(edit session, edit app)
-  (app, frame)
-}
-
-fn part_after(keys: Str) -> Part { run_keys(keys).0.plan.part }
-fn screen_after(keys: Str) -> Text { run_keys(keys).1.text() }
-
-// The verdict is highlighted too, on a line below the table.
-fn selected_after(keys: Str) -> Text {
-  ui.highlighted_text(run_keys(keys).1).cut_last('\n').0.trim()
-}
-
-// Ignores how many spaces there are between words.
-fn shows(screen: Str, words: Str) -> Bool {
-  screen.lines().any(line => line.words().list().join(" ").contains(words))
+import ./screens {
+  Driver, Outcome, backspace, click, down, escape, home, left, page_down, panel_lines, part_after,
+  right, run_keys, says_where_lengths_end, screen_after, screen_for, selected_after, shows,
+  table_rows, up,
 }
 
 test "the table starts with a bracket" {
@@ -90,9 +61,6 @@ test "until then Right accepts the value and moves on, whatever was pressed in t
 test "a new value has its cursor at the end, even if it begins as the last one did" {
   expect part_after("3{left}{each("\t", "\r\t")}35\r") == Part.new(3, [(Bend { angle: 35 }, 30)])
 }
-
-// What a terminal sends for a click, where the top left corner is 1, 1.
-fn click(column: Int, row: Int) -> Text { "\x1b[<0;{column};{row}M\x1b[<0;{column};{row}m" }
 
 const bend_1_angle = click(16, 5)
 const bend_1_way = click(20, 5)
@@ -157,11 +125,11 @@ test "a refused value stays open to be corrected, and changes nothing" {
   expect part_after(keys) == Part.bracket()
   expect shows(screen_after(keys), "A bend turns by more than 0° and at most 180°.")
   expect shows(screen_after(keys), "Angle of bend 1 (degrees from flat): 200")
-  expect part_after("{keys}\x7f\r").bends[0].angle == 20
+  expect part_after("{keys}{backspace}\r").bends[0].angle == 20
 }
 
 test "Esc or an empty entry keeps the old value" {
-  (app, _) = run_keys(each("99{escape}", "\r\r"))
+  app = run_keys(each("99{escape}", "\r\r")).app
   expect app.plan.part == Part.bracket() and app.mode is :browsing
 }
 
@@ -185,10 +153,8 @@ const commands_on_table = "acdfikmpqstux"
 
 // What these keys leave on the screen and in the part, and whether they quit.
 fn outcome_of(keys: Str) -> (Text, Part, Bool) {
-  var app = App.new(Part.bracket()), session = ui.Session.new((80, 24), theme)
-  session.send_keys(keys)
-  screen = render(edit session, edit app).text()
-  (screen, app.plan.part, session.has_quit())
+  after = run_keys(keys)
+  (after.frame.text(), after.app.plan.part, after.has_quit)
 }
 
 test "a capital does what its small letter's command does, on the table and in the marking list" {
@@ -198,7 +164,7 @@ test "a capital does what its small letter's command does, on the table and in t
 
 fn check_first_key(key: Char) {
   if commands_on_table.contains("{key.lower_ascii()}") { return }
-  (app, _) = run_keys("\t\t{key}8")
+  app = run_keys("\t\t{key}8").app
   expect app.plan.part == Part.bracket()
   expect app.mode is :typing(entry)
     and entry.field == :cell(:radius)
@@ -216,7 +182,7 @@ test "so is any other character that can be printed" (key: Char) {
 }
 
 test "Page Down doesn't send a value to another row" {
-  expect part_after("7\x1b[6~\r").sections == [7, 30]
+  expect part_after("7{page_down}\r").sections == [7, 30]
 }
 
 test "a adds a bend and a section, ready to be typed in order" {
@@ -268,7 +234,7 @@ test "a part stops being ready as soon as it crosses itself" {
 }
 
 fn color_after(keys: Str, words: Str) -> tui.Color? {
-  run_keys(keys).1
+  run_keys(keys).frame
     .runs()
     .flat_map(line => line)
     .first_where(run => run.text.contains(words))?.style.color
@@ -277,10 +243,6 @@ fn color_after(keys: Str, words: Str) -> tui.Color? {
 test "only a part that's ready gets a green verdict" {
   expect color_after("", "READY TO CUT") == :green
   expect color_after(each("8\r", "2\r", "aa{down}20\r{up}30\r{down}60\r"), "DO NOT CUT") == :red
-}
-
-fn says_where_lengths_end(screen: Str) -> Bool {
-  shows(screen, "Lengths beside bends over 90° end at the far side of the curve, not the corner.")
 }
 
 test "the table says where the lengths end beside a bend of 135°" {
@@ -319,20 +281,16 @@ test "the brake isn't checked until there's a die, or once that's undone" {
 }
 
 test "eleven bends are ready again without a die" {
-  ten = run_keys("", samples.stairs(10)).1.text()
+  ten = screen_for(samples.stairs(10))
   expect shows(ten, "READY TO CUT Flat length 303.93 mm Order: 1, 3, 7, 6, 2, 4, 10, 8, 5, 9")
 
-  eleven = run_keys("", samples.stairs(11)).1.text()
+  eleven = screen_for(samples.stairs(11))
   expect shows(eleven, "There are too many bends to find an order. The limit is 10.")
-  expect shows(run_keys("d0\r", samples.stairs(11)).1.text(), "READY TO CUT Flat length 331.32 mm")
+  expect shows(screen_after("d0\r", samples.stairs(11)), "READY TO CUT Flat length 331.32 mm")
 }
 
 test "the brake and the order hide no advice, refusal or failed save" {
-  var app = App.new(bent([20, 15, 50], [-135, 90])), session = ui.Session.new((80, 24), theme)
-  app.save_error = "the disk is full"
-  session.send_keys("p0.5\r")
-  screen = render(edit session, edit app).text()
-
+  screen = screen_after("p0.5\r", bent([20, 15, 50], [-135, 90]), save_error: "the disk is full")
   expect shows(screen, "d Die 12 mm p Punch 10 mm") and says_where_lengths_end(screen)
   expect shows(screen, "READY TO CUT Flat length 81.48 mm Order: 2, 1")
   expect shows(screen, "A punch has to be at least 1 mm thick.")
@@ -343,7 +301,7 @@ test "the brake and the order hide no advice, refusal or failed save" {
 test "the longest order fits beside the longest flat length" {
   longest = bent(List.filled(11, OutsideLength(100_000)), List.filled(10, 1))
   expect shows(
-    run_keys("", longest).1.text(),
+    screen_for(longest),
     "READY TO CUT Flat length 1099999.85 mm Order: 1, 2, 3, 4, 5, 6, 7, 8, 9, 10",
   )
 }
@@ -357,7 +315,7 @@ fn listed_steps(app: App) -> List<Text> {
 
 test "a hemmed channel has its hems first on the screen and in the list, until there's no die" {
   channel = with_hems([12, 40, 150, 40, 12], [180, 90, 90, 180])
-  (app, frame) = run_keys("", channel)
+  Outcome { app, frame, .. } = run_keys("", channel)
   expect shows(frame.text(), "READY TO CUT Flat length 246.93 mm Order: 1, 4, 2, 3")
   expect table_rows(frame.text())[..4].map(row => row[5]) == ["11.54", "49.77", "197.16", "235.40"]
   expect listed_steps(app) == [
@@ -367,14 +325,14 @@ test "a hemmed channel has its hems first on the screen and in the list, until t
     "Step 4: bend 3, marked face up.",
   ]
 
-  (unchecked, unchecked_frame) = run_keys("d0\r", channel)
-  expect shows(unchecked_frame.text(), "READY TO CUT Flat length 246.93 mm brake not checked")
-  expect listed_steps(unchecked).is_empty()
+  unchecked = run_keys("d0\r", channel)
+  expect shows(unchecked.frame.text(), "READY TO CUT Flat length 246.93 mm brake not checked")
+  expect listed_steps(unchecked.app).is_empty()
 }
 
 test "opposite hems stay first when a wall is flipped" {
   part = with_hems([12, 60, 100, 60, 12], [180, 90, 90, -180])
-  (app, frame) = run_keys("", part)
+  Outcome { app, frame, .. } = run_keys("", part)
   expect shows(frame.text(), "Order: 4, 1, 2, 3")
   expect listed_steps(app) == [
     "Step 1: bend 4, marked face down. Bend to 135°, then close.",
@@ -382,25 +340,23 @@ test "opposite hems stay first when a wall is flipped" {
     "Step 3: bend 2, marked face up.",
     "Step 4: bend 3, marked face up.",
   ]
-  expect shows(run_keys("{down}{down}f", part).1.text(), "Order: 1, 4, 3, 2")
+  expect shows(screen_after("{down}{down}f", part), "Order: 1, 4, 3, 2")
 }
 
 test "a bend comes first only while it's over 135°" {
   sharpen = "{down}\t135.001\r"
   cases: List<(Text, Text)> = [("", "1, 2"), (sharpen, "2, 1"), ("{sharpen}u", "1, 2")]
   (keys, numbers) = each(cases)
-  screen = run_keys(keys, bent([30, 80, 20], [90, -135], die: 9)).1.text()
+  screen = screen_after(keys, bent([30, 80, 20], [90, -135], die: 9))
   expect shows(screen, "READY TO CUT Flat length 126.48 mm Order: {numbers}")
 }
 
 test "a ribbed panel's hems come before its ribs" {
   expect shows(
-    run_keys("", samples.ribbed_panel()).1.text(),
+    screen_for(samples.ribbed_panel()),
     "READY TO CUT Flat length 395.84 mm Order: 1, 10, 2, 5, 6, 9, 3, 4, 7, 8",
   )
 }
-
-fn screen_for(part: Part) -> Text { run_keys("", part).1.text() }
 
 test "a step isn't given if its sheet can't be laid on the die" {
   under_centerline = screen_for(bent([50, 80, 50, 20], [90, 90, -90], die: 9))
@@ -464,7 +420,7 @@ test "a test bend can have its own angle and radius" {
 const hem = Bend { angle: 180, radius: 0 }
 
 fn suggests(part: Part, radius: Str) -> Bool {
-  screen = run_keys("c", part).1.text()
+  screen = screen_after("c", part)
   shows(screen, "Angle, in degrees from flat 90° │") and shows(screen, "Inside radius {radius} │")
 }
 
@@ -472,14 +428,14 @@ test "the dialog suggests a square bend, and passes over a hem for its radius" {
   hemmed = Part.new(12, [(hem, 50), (Bend { radius: 2 }, 30)])
   expect suggests(hemmed, "2")
 
-  screen = run_keys("{calibrating}\r\r", hemmed).1.text()
+  screen = screen_after("{calibrating}\r\r", hemmed)
   expect shows(screen, "k K-factor 0.449 (calibrated)") and shows(screen, "Flat length 88.32 mm")
 }
 
 test "the dialog suggests the thickness if there's only a hem, or no bend" {
   hemmed = Part.new(12, [(hem, 50)])
   expect suggests(hemmed, "1.5") and suggests(part_after("xt3\r"), "3")
-  expect shows(run_keys("{calibrating}\r\r", hemmed).1.text(), "k K-factor 0.358 (calibrated)")
+  expect shows(screen_after("{calibrating}\r\r", hemmed), "k K-factor 0.358 (calibrated)")
 }
 
 test "the suggested radius is from the first bend of at most 170°" {
@@ -488,7 +444,7 @@ test "the suggested radius is from the first bend of at most 170°" {
 }
 
 test "a hem can still be typed as the test bend" {
-  screen = run_keys("c61\r12\r50\r180\r0\r", Part.new(12, [(hem, 50)])).1.text()
+  screen = screen_after("c61\r12\r50\r180\r0\r", Part.new(12, [(hem, 50)]))
   expect shows(screen, "k K-factor 0.424 (calibrated)") and shows(screen, "Flat length 61.00 mm")
 }
 
@@ -512,7 +468,7 @@ test "any test bend of at least 45° is given the length that was cut" (seed: u6
   before.material = strip.material.with_k_factor(0.1)
   angle = if is_typed or turn.angle != 90 { "{turn.angle}" } else { "" }
   radius = if is_typed or turn.angle > 170 { "{turn.radius}" } else { "" }
-  var after = run_keys("c{cut}\r{legs[0]}\r{legs[1]}\r{angle}\r{radius}\r", before).0.plan.part
+  var after = part_after("c{cut}\r{legs[0]}\r{legs[1]}\r{angle}\r{radius}\r", before)
 
   expect after.material.is_calibrated == (turn.angle >= 45)
   if turn.angle < 45 {
@@ -527,7 +483,7 @@ test "any test bend of at least 45° is given the length that was cut" (seed: u6
 }
 
 test "a test bend that's canceled or refused changes nothing" {
-  (app, _) = run_keys("{calibrating}{escape}")
+  app = run_keys("{calibrating}{escape}").app
   expect app.plan.part == Part.bracket() and app.mode is :browsing
 
   keys = "c90\t50{down}30\r\r\r"
@@ -567,15 +523,13 @@ test "the dialog says where the legs end only while its own angle is over 90°" 
 }
 
 test "the dialog says nothing of the legs for a square or invalid angle, whatever the part's is" {
-  expect not screen_after("\t135\rc\r\r\r{each("", "90", "135\x7f", "200")}").contains("legs end")
+  expect not screen_after("\t135\rc\r\r\r{each("", "90", "135{backspace}", "200")}")
+    .contains("legs end")
 }
 
 test "the dialog at its tallest hides nothing under the table" {
-  var app = App.new(Part.new(50, [(Bend { angle: 135 }, 8)]))
-  var session = ui.Session.new((80, 24), theme)
-  app.save_error = "the disk is full"
-  session.send_keys("c1/3\r50\r30\r135")
-  screen = render(edit session, edit app).text()
+  part = Part.new(50, [(Bend { angle: 135 }, 8)])
+  screen = screen_after("c1/3\r50\r30\r135", part, save_error: "the disk is full")
 
   expect says_where_legs_end(screen)
     and shows(screen, "5 places.")
@@ -610,14 +564,14 @@ test "the marking list's advice is in view as it opens, with nothing cut off" {
 }
 
 test "a marking list that was scrolled opens at its verdict again" {
-  scrolled = "{"a".repeat(30)}m\x1b[6~"
+  scrolled = "{"a".repeat(30)}m{page_down}"
   expect not panel_lines(screen_after(scrolled)).has("DO NOT CUT")
   expect panel_lines(screen_after("{scrolled}mm"))[0] == "DO NOT CUT"
 }
 
 test "the verdict and the flat length stay in view in a long marking list" {
   // The first is scrolled down, and the second has a page of reasons above its flat length.
-  screen = screen_after(each("{"a".repeat(30)}m\x1b[6~", "s60\r{"a".repeat(30)}m"))
+  screen = screen_after(each("{"a".repeat(30)}m{page_down}", "s60\r{"a".repeat(30)}m"))
   expect shows(screen, "DO NOT CUT") and shows(screen, "Flat length")
 }
 
@@ -629,19 +583,6 @@ test "i changes how lengths are typed and shown, and not the part's size" {
   expect shows(screen_after("im"), "Flat length: 3.047 in")
   expect shows(screen_after("i1/4\r"), "which needs 0.394 in.")
   expect shows(screen_after("i2\r{down}1\rc2.9\r2\r1\r\r\r"), "Flat length 2.900 in")
-}
-
-// Returns the lines in the leftmost panel, without its scrollbar or padding.
-fn panel_lines(screen: Str) -> List<Str> {
-  screen.lines().filter_map(line => {
-    inside = (try line.strip_prefix("│")).cut_text("│").0
-    inside.cut_text("┃").0.trim_prefix(" ").trim_end()
-  })
-}
-
-// Returns the words in each row of the table that's in view.
-fn table_rows(screen: Str) -> List<List<Str>> {
-  panel_lines(screen)[1..].map(line => line.words().list()).filter(words => not words.is_empty())
 }
 
 fn has_room(part: Part, section: Size) -> Bool { handbook.straight(part, section) > -1e-10 }
@@ -725,14 +666,15 @@ fn check_table_screen(screen: Str, app: App) {
 
 // Checks the screen at the start, and after each key.
 fn press_any_keys(take part: Part, choices: [u8]) {
-  typing: List<Str> = ["5", "90", "180", ".", "0", "\r", "\t", up, down, left, escape, "\x7f"]
-  keys = typing + ["\x1b[6~", "a", "a", "x", "f", "u", "t", "k", "s", "d", "p", "c", "m", "i"]
-  var app = App.new(part), session = ui.Session.new((80, 24), theme)
-  check_table_screen(render(edit session, edit app).text(), app)
+  typing: List<Str> = ["5", "90", "180", ".", "0", "\r", "\t", up, down, left, escape, backspace]
+  keys = typing + [page_down, "a", "a", "x", "f", "u", "t", "k", "s", "d", "p", "c", "m", "i"]
+  var driver = Driver.new(part)
+  check_table_screen(driver.render().text(), driver.app)
   for choice in choices.first_items(40) {
-    was_reading = app.mode is :reading_list
-    session.send_keys(keys[choice % keys.size], uses_alt: false)
-    screen = render(edit session, edit app).text()
+    was_reading = driver.app.mode is :reading_list
+    driver.press(keys[choice % keys.size])
+    screen = driver.render().text()
+    app = driver.app
     fresh = Plan.new(app.plan.part)
     if app.mode is :browsing | :typing(_) { check_table_screen(screen, app) }
     if app.mode is :reading_list {
@@ -783,10 +725,10 @@ test "every screen has the verdict, the flat length and a failed save, however i
   is_saved: Bool,
 ) {
   var rng = random.new(seed)
-  var app = App.new(handbook.draw_part(edit rng, count)), session = ui.Session.new((80, 24), theme)
-  app.save_error = if is_saved { none } else { "the disk is full" }
-  session.send_keys(keys_into(mode) + if is_scrolled { "\x1b[6~\x1b[6~" } else { "" })
-  screen = render(edit session, edit app).text()
+  keys = keys_into(mode) + page_down.repeat(if is_scrolled { 2 } else { 0 })
+  save_error: Text? = if is_saved { none } else { "the disk is full" }
+  Outcome { app, frame, .. } = run_keys(keys, handbook.draw_part(edit rng, count), save_error)
+  screen = frame.text()
 
   expect screen.contains(app.plan.verdict())
   total = app.plan.blank?.length else panic("a drawn part can be folded")
@@ -893,22 +835,22 @@ test "editing from the keyboard agrees with a plain list of rows" (edits: List<(
     (20, none),
   ]
   var sheet = Sheet { rows, thickness: 2, shortest: 10 }, past = List<Sheet>()
-  var app = App.new(sheet.part()), session = ui.Session.new((80, 24), theme)
+  var driver = Driver.new(sheet.part())
   for (choice, action) in edits.first_items(20) {
     row = choice % sheet.rows.size
-    moves = up.repeat(app.row) + left.repeat(2) + down.repeat(row)
+    moves = up.repeat(driver.app.row) + left.repeat(2) + down.repeat(row)
     before = sheet
-    session.send_keys(moves + sheet.apply(row, action), uses_alt: false)
+    driver.press(moves + sheet.apply(row, action))
     if sheet != before { past.push(before) }
     if action is :undo and past.pop() is some(previous) { sheet = previous }
 
-    _ = render(edit session, edit app)
-    expect app.plan.part == sheet.part() and app.mode is :browsing
+    _ = driver.render()
+    expect driver.app.plan.part == sheet.part() and driver.app.mode is :browsing
   }
 }
 
 test "every screen can be drawn at any size" (columns: u8, rows: u8) {
-  var app = App.new(Part.bracket()), session = ui.Session.new((Int(columns), Int(rows)), theme)
-  session.send_keys(each("", "5", "c", "m"))
-  _ = render(edit session, edit app)
+  var driver = Driver.new(Part.bracket(), (Int(columns), Int(rows)))
+  driver.press(each("", "5", "c", "m"))
+  _ = driver.render()
 }
