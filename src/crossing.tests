@@ -3,8 +3,9 @@ import vectors { vec2 }
 import ./bend { Angle, Bend, Direction }
 import ./flat
 import ./handbook
-import ./length { Dimension, Millimeters }
+import ./length { Dimension }
 import ./part { OutsideLength }
+import ./samples
 import ./solids
 
 // Every bend is the same. The sheet is 1.5 thick.
@@ -213,14 +214,8 @@ fn draw_clear_and_crossed(edit rng: random.Rng) -> (Part, Part, Size) {
 
 test "it agrees with an exact model in any sheet, right up to where a crossing begins" (seed: u64) {
   var rng = random.new(seed)
-  var (clear, crossed, section) = draw_clear_and_crossed(edit rng)
-  while (clear.sections[section].units - crossed.sections[section].units).abs() > 1 {
-    halfway = (clear.sections[section].units + crossed.sections[section].units) / 2
-    var between = clear
-    between.set_section(section, OutsideLength(Millimeters.units(halfway)))
-    if find(between) is none { clear = between } else { crossed = between }
-  }
-
+  (first, second, section) = draw_clear_and_crossed(edit rng)
+  (clear, crossed) = samples.narrow_to_boundary(first, second, section, part => find(part) is none)
   expect crosses(crossed) and not crosses(clear)
 }
 

@@ -1,7 +1,7 @@
 import random
 import ./handbook { is_rounding_of }
 import ./length { Unit }
-import ./samples { bent, hemmed }
+import ./samples { bent, with_hems }
 
 test "a Z" {
   z = Part.new(50, [(Bend {}, 30), (Bend { angle: 45, direction: :down, radius: 3 }, 20)])
@@ -111,18 +111,18 @@ test "the die, the punch and the steps come after the marks" {
     """)
 }
 
-fn steps_for(part: Part) -> List<Text> {
-  text(Plan.new(part)).lines().filter(line => line.starts_with("Step ")).map(line => Text(line))
+pub fn listed_steps(plan: Plan) -> List<Text> {
+  text(plan).lines().filter(line => line.starts_with("Step ")).map(line => Text(line))
 }
 
 test "only a step of over 135° says to close" {
-  expect steps_for(bent([50, 30], die: 9)) == ["Step 1: bend 1, marked face up."]
-  expect steps_for(bent([20, 15, 50], [-135, 90], die: 9))
+  expect listed_steps(Plan.new(bent([50, 30], die: 9))) == ["Step 1: bend 1, marked face up."]
+  expect listed_steps(Plan.new(bent([20, 15, 50], [-135, 90], die: 9)))
     == ["Step 1: bend 2, marked face up.", "Step 2: bend 1, marked face down."]
 
-  var part = hemmed(12, :up, die: 9)
+  var part = with_hems([12, 50, 30], [180, 90], die: 9)
   part.set_bend(0, Bend { ..part.bends[0], angle: each(135.001, 180) })
-  expect steps_for(part) == [
+  expect listed_steps(Plan.new(part)) == [
     "Step 1: bend 1, marked face up. Bend to 135°, then close.",
     "Step 2: bend 2, marked face up.",
   ]
@@ -132,7 +132,7 @@ test "a part that isn't ready has its die and punch, in its own unit, and no ste
   var part = bent([100, each(9, 10), 100], die: 12.7)
   part.unit = :inches
   expect text(Plan.new(part)).contains("\nDie: 0.5 in\nPunch: 0.3937 in\n\n")
-  expect steps_for(part).is_empty()
+  expect listed_steps(Plan.new(part)).is_empty()
 }
 
 // Returns the words of each line under these headings, down to the next blank line.

@@ -1,5 +1,5 @@
 import random
-import ./samples { bent, hemmed, with_hems }
+import ./samples { bent, with_hems }
 
 // These two number the bends from 1, as a member does.
 fn in_order(numbers: List<Size>) -> Outcome { :found(numbers.map(n => Size(n - 1))) }
@@ -31,9 +31,9 @@ test "a sharp bend is made while its neighbor is still flat, unless it's then in
 }
 
 test "a hem needs a die that it spans, and waits if it would hit the die" {
-  expect find(hemmed(12, :up, die: 12)) == stuck_at(1, :cannot_span)
-  expect find(hemmed(12, :up, die: 9)) == in_order([1, 2])
-  expect find(hemmed(45, :down, die: 12)) == in_order([2, 1])
+  expect find(with_hems([12, 50, 30], [180, 90], die: 12)) == stuck_at(1, :cannot_span)
+  expect find(with_hems([12, 50, 30], [180, 90], die: 9)) == in_order([1, 2])
+  expect find(with_hems([45, 50, 30], [-180, 90], die: 12)) == in_order([2, 1])
 }
 
 test "a channel's hems are closed before its walls are bent" {

@@ -1,20 +1,28 @@
-// Parts to try at the brake.
+// Parts for tests to try.
 import random { Rng }
 import ./bend { Angle, Bend }
 import ./brake { PunchThickness }
 import ./handbook { millimeters }
-import ./length { Dimension }
+import ./length { Dimension, Millimeters }
 import ./part { OutsideLength, Part }
 
-// An angle that's negative is bent down. With no angles, every bend is 90° up. The sheet and each
-// radius are 1.5 mm, and the punch is 10 mm.
-pub fn bent(sections: List<OutsideLength>, angles: List<Int> = [], die: Dimension = 12) -> Part {
+// An angle that's negative is bent down. With no angles, every bend is 90° up, and with no radii,
+// each is 1.5 mm. The sheet is 1.5 mm, and the punch is 10 mm.
+pub fn bent(
+  sections: List<OutsideLength>,
+  angles: List<Int> = [],
+  radii: List<Dimension> = [],
+  die: Dimension = 12,
+) -> Part {
   folds = List.filled_by(sections.size - 1, i => {
     angle = if angles.is_empty() { 90 } else { angles[i] }
-    (
-      Bend { angle: Angle(angle.abs()), direction: if angle > 0 { :up } else { :down } },
-      sections[i + 1],
-    )
+    turn = Bend {
+      angle: Angle(angle.abs()),
+      direction: if angle > 0 { :up } else { :down },
+      radius: if radii.is_empty() { 1.5 } else { radii[i] },
+    }
+
+    (turn, sections[i + 1])
   })
 
   var part = Part.new(sections[0], folds)
@@ -22,21 +30,10 @@ pub fn bent(sections: List<OutsideLength>, angles: List<Int> = [], die: Dimensio
   part
 }
 
-// A closed hem, and then a right angle up.
-pub fn hemmed(lip: OutsideLength, direction: bend.Direction, die: Dimension) -> Part {
-  var part = bent([lip, 50, 30], die: die)
-  part.set_bend(0, Bend { angle: 180, direction, radius: 0 })
-  part
-}
-
-// Like `bent`, but each bend of 180° is a closed hem, and the die is 9 mm.
-pub fn with_hems(sections: List<OutsideLength>, angles: List<Int>) -> Part {
-  var part = bent(sections, angles, die: 9)
-  for i, angle in angles {
-    if angle.abs() == 180 { part.set_bend(i, Bend { ..part.bends[i], radius: 0 }) }
-  }
-
-  part
+// Like `bent`, but each bend of 180° is a closed hem, and the usual die is one that a hem spans.
+pub fn with_hems(sections: List<OutsideLength>, angles: List<Int>, die: Dimension = 9) -> Part {
+  radii: List<Dimension> = angles.map(angle => if angle.abs() == 180 { 0 } else { 1.5 })
+  bent(sections, angles, radii, die)
 }
 
 // Two ribs, and a hem on each edge.
@@ -70,4 +67,22 @@ pub fn draw(edit rng: Rng, bend_count: Size) -> Part {
   }
 
   part
+}
+
+// Takes two parts that differ in one section, and whose answers differ. Returns them with that
+// section a millionth of a millimeter apart, on either side of where the first one's answer ends.
+pub fn narrow_to_boundary(
+  take first: Part,
+  take second: Part,
+  section: Size,
+  is_like_first: fn(Part) -> Bool,
+) -> (Part, Part) {
+  while (first.sections[section].units - second.sections[section].units).abs() > 1 {
+    halfway = (first.sections[section].units + second.sections[section].units) / 2
+    var between = first
+    between.set_section(section, OutsideLength(Millimeters.units(halfway)))
+    if is_like_first(between) { first = between } else { second = between }
+  }
+
+  (first, second)
 }

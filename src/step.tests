@@ -1,8 +1,7 @@
 import random { Rng }
 import ./handbook
-import ./length { Millimeters }
 import ./part { OutsideLength }
-import ./samples { bent, hemmed }
+import ./samples { bent, with_hems }
 import ./solids { Solid }
 
 test "each side has to reach the die's edge" {
@@ -14,8 +13,7 @@ test "each side has to reach the die's edge" {
 test "a flat that's exactly as long as the span is enough" {
   // The span is 20 − 3√3, and the first bend's setback is 9 / √3, which is also 3√3.
   middle: OutsideLength = each(23, 22.999999)
-  var part = bent([50, middle, 50], [-60, 120], die: 20)
-  part.set_bend(0, Bend { ..part.bends[0], radius: 7.5 })
+  part = bent([50, middle, 50], [-60, 120], radii: [7.5, 1.5], die: 20)
   expect failure(part, 1, []) == if middle == 23 { none } else { :cannot_span }
 }
 
@@ -37,14 +35,14 @@ test "a flange may touch the punch, and no more" {
 }
 
 test "a hem spans the die as a bend of 135° would" {
-  expect failure(hemmed(12, :up, die: 12), 0, unmade: [1]) == :cannot_span
-  expect failure(hemmed(12, :up, die: 9), 0, unmade: [1]) is none
+  expect failure(with_hems([12, 50, 30], [180, 90], die: 12), 0, unmade: [1]) == :cannot_span
+  expect failure(with_hems([12, 50, 30], [180, 90], die: 9), 0, unmade: [1]) is none
 }
 
 test "a closed hem that reaches into the V hits the tool on its side" {
-  expect failure(hemmed(45, :up, die: 12), 1, []) == :hits_punch
-  expect failure(hemmed(45, :down, die: 12), 1, []) == :hits_die
-  expect failure(hemmed(30, each(:up, :down), die: 12), 1, []) is none
+  expect failure(with_hems([45, 50, 30], [180, 90], die: 12), 1, []) == :hits_punch
+  expect failure(with_hems([45, 50, 30], [-180, 90], die: 12), 1, []) == :hits_die
+  expect failure(with_hems([30, 50, 30], [each(180, -180), 90], die: 12), 1, []) is none
 }
 
 test "at the start, a flange may touch the side of the die, and no more" {
@@ -154,25 +152,16 @@ test "it agrees with that model right up to where each failure begins" (seed: u6
   check_boundary(failing, other, section, index, unmade)
 }
 
-// Two parts differ in one section, and their step ends differently. This brings them to within a
-// millionth of a millimeter of each other, and checks both.
-fn check_boundary(
-  take failing: Part,
-  take other: Part,
-  section: Size,
-  index: Size,
-  unmade: [Size],
-) {
+// Two parts differ in one section, and their step ends differently. This checks both sides of the
+// length at which that changes.
+fn check_boundary(failing: Part, other: Part, section: Size, index: Size, unmade: [Size]) {
   kind = failure(failing, index, unmade)
-  while (failing.sections[section].units - other.sections[section].units).abs() > 1 {
-    halfway = (failing.sections[section].units + other.sections[section].units) / 2
-    var between = failing
-    between.set_section(section, OutsideLength(Millimeters.units(halfway)))
-    if failure(between, index, unmade) == kind { failing = between } else { other = between }
-  }
+  (inside, outside) = samples.narrow_to_boundary(failing, other, section, part => {
+    failure(part, index, unmade) == kind
+  })
 
-  check_failure(failing, index, unmade)
-  check_failure(other, index, unmade)
+  check_failure(inside, index, unmade)
+  check_failure(outside, index, unmade)
 }
 
 // Draws a part that doesn't cross itself, though the model says that closing bend `index` does. Its
@@ -204,7 +193,7 @@ test "no bend is closed through other metal, right up to where it would clear it
   expect failure(blocked, index, []) == :folds_into_itself
 
   for section in 0..blocked.sections.size {
-    var other = blocked
+    var other = copy blocked
     handbook.draw_section(edit rng, edit other, section)
     if failure(other, index, []) is none { check_boundary(blocked, other, section, index, []) }
   }

@@ -5,6 +5,7 @@ import ./brake { Brake, PunchThickness }
 import ./crossing
 import ./handbook { is_rounding_of }
 import ./length { Dimension }
+import ./marking_list { listed_steps }
 import ./order
 import ./part { OutsideLength, Part }
 import ./profile
@@ -306,19 +307,12 @@ test "the longest order fits beside the longest flat length" {
   )
 }
 
-fn listed_steps(app: App) -> List<Text> {
-  marking_list.text(app.plan)
-    .lines()
-    .filter(line => line.starts_with("Step "))
-    .map(line => Text(line))
-}
-
 test "a hemmed channel has its hems first on the screen and in the list, until there's no die" {
   channel = with_hems([12, 40, 150, 40, 12], [180, 90, 90, 180])
   Outcome { app, frame, .. } = run_keys("", channel)
   expect shows(frame.text(), "READY TO CUT Flat length 246.93 mm Order: 1, 4, 2, 3")
   expect table_rows(frame.text())[..4].map(row => row[5]) == ["11.54", "49.77", "197.16", "235.40"]
-  expect listed_steps(app) == [
+  expect listed_steps(app.plan) == [
     "Step 1: bend 1, marked face up. Bend to 135°, then close.",
     "Step 2: bend 4, marked face up. Bend to 135°, then close.",
     "Step 3: bend 2, marked face up.",
@@ -327,14 +321,14 @@ test "a hemmed channel has its hems first on the screen and in the list, until t
 
   unchecked = run_keys("d0\r", channel)
   expect shows(unchecked.frame.text(), "READY TO CUT Flat length 246.93 mm brake not checked")
-  expect listed_steps(unchecked.app).is_empty()
+  expect listed_steps(unchecked.app.plan).is_empty()
 }
 
 test "opposite hems stay first when a wall is flipped" {
   part = with_hems([12, 60, 100, 60, 12], [180, 90, 90, -180])
   Outcome { app, frame, .. } = run_keys("", part)
   expect shows(frame.text(), "Order: 4, 1, 2, 3")
-  expect listed_steps(app) == [
+  expect listed_steps(app.plan) == [
     "Step 1: bend 4, marked face down. Bend to 135°, then close.",
     "Step 2: bend 1, marked face up. Bend to 135°, then close.",
     "Step 3: bend 2, marked face up.",
@@ -372,30 +366,26 @@ test "a tip that's just outside the opening lets the sheet lie on the die" {
   expect shows(screen_for(bent([first, 80, 50, 20], [90, 90, -90], die: 9)), "Order: {numbers}")
 }
 
-// The first hem leaves room for a thickness of metal under it, and the second is closed flat.
-fn lapped(sections: List<OutsideLength>) -> Part {
-  var part = with_hems(sections, [180, 180])
-  part.set_bend(0, Bend { angle: 180, radius: 1.5 })
-  part
-}
-
 test "a hem that has to end up under another is closed first" {
-  expect shows(screen_for(lapped([50, 80, 50])), "READY TO CUT Flat length 179.86 mm Order: 2, 1")
+  // The first hem leaves room for a thickness of metal under it, and the second is closed flat.
+  small = screen_for(bent([50, 80, 50], [180, 180], radii: [1.5, 0], die: 9))
+  expect shows(small, "READY TO CUT Flat length 179.86 mm Order: 2, 1")
 
   // The wrong order crosses only between 179° and 180° here.
-  large = screen_for(lapped([500, 800, 500]))
+  large = screen_for(bent([500, 800, 500], [180, 180], radii: [1.5, 0], die: 9))
   expect shows(large, "READY TO CUT Flat length 1799.86 mm Order: 2, 1")
 }
 
 test "hems that don't meet, or whose edges only touch, keep their order" {
-  part = each(lapped([30, 80, 40]), with_hems([40, 80, 40], [180, 180]))
+  part = each(
+    bent([30, 80, 40], [180, 180], radii: [1.5, 0], die: 9),
+    with_hems([40, 80, 40], [180, 180]),
+  )
   expect shows(screen_for(part), "READY TO CUT") and shows(screen_for(part), "Order: 1, 2")
 }
 
 test "a part isn't ready if every order closes a bend through other metal" {
-  var part = with_hems([20, 50, 100, 80], [-180, -180, -180])
-  part.set_bend(1, Bend { ..part.bends[1], radius: 3 })
-  part.set_bend(2, Bend { ..part.bends[2], radius: 1.5 })
+  part = bent([20, 50, 100, 80], [-180, -180, -180], radii: [0, 3, 1.5], die: 9)
   expect shows(screen_for(part), "DO NOT CUT")
   expect shows(screen_for(part), "No order of bends works: bend 3 folds the part into itself.")
 }
@@ -634,7 +624,7 @@ fn check_table_screen(screen: Str, app: App) {
     expect shown_order is none
   }
 
-  listed_order = listed_steps(app).map(line => Text(line.words().list()[3].trim_suffix(",")))
+  listed_order = listed_steps(app.plan).map(line => Text(line.words().list()[3].trim_suffix(",")))
   expect listed_order.join(", ") == (shown_order else "")
 
   expect says_where_lengths_end(screen) == part.bends.any(turn => turn.angle > 90)
