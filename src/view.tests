@@ -1,6 +1,7 @@
+// What the table's screen shows, and what every screen has.
 import random
 import ./app { Mode }
-import ./bend { Bend, Material }
+import ./bend { Angle, Bend, Material }
 import ./brake { Brake, PunchThickness }
 import ./crossing
 import ./handbook { is_rounding_of }
@@ -9,11 +10,10 @@ import ./marking_list { listed_steps }
 import ./order
 import ./part { OutsideLength, Part }
 import ./profile
-import ./samples { bent, with_hems }
+import ./samples
 import ./screens {
   Driver, Outcome, backspace, click, down, escape, home, left, page_down, panel_lines, part_after,
-  right, run_keys, says_where_lengths_end, screen_after, screen_for, selected_after, shows,
-  table_rows, up,
+  right, run_keys, says_where_lengths_end, screen_after, selected_after, shows, table_rows, up,
 }
 
 test "the table starts with a bracket" {
@@ -269,300 +269,6 @@ test "saying where lengths end hides no reason or refusal" {
   expect says_where_lengths_end(refused) and shows(refused, "DO NOT CUT")
   expect shows(refused, "That length has to be more than 0.")
   expect shows(refused, "Outside length of section 2 (mm): 0")
-}
-
-test "the brake isn't checked until there's a die, or once that's undone" {
-  expect shows(screen_after(""), "READY TO CUT Flat length 77.39 mm brake not checked")
-  expect shows(screen_after("d9\r"), "READY TO CUT Flat length 77.39 mm Order: 1")
-
-  narrow = screen_after("d9\rd8.999\r")
-  expect shows(narrow, "DO NOT CUT Flat length 77.39 mm") and shows(narrow, "!1 50")
-  expect shows(narrow, "The die is too narrow. It needs 9.00 mm.")
-  expect screen_after("d9\rd8.999\ruum") == screen_after("m")
-}
-
-test "eleven bends are ready again without a die" {
-  ten = screen_for(samples.stairs(10))
-  expect shows(ten, "READY TO CUT Flat length 303.93 mm Order: 1, 3, 7, 6, 2, 4, 10, 8, 5, 9")
-
-  eleven = screen_for(samples.stairs(11))
-  expect shows(eleven, "There are too many bends to find an order. The limit is 10.")
-  expect shows(screen_after("d0\r", samples.stairs(11)), "READY TO CUT Flat length 331.32 mm")
-}
-
-test "the brake and the order hide no advice, refusal or failed save" {
-  screen = screen_after("p0.5\r", bent([20, 15, 50], [-135, 90]), save_error: "the disk is full")
-  expect shows(screen, "d Die 12 mm p Punch 10 mm") and says_where_lengths_end(screen)
-  expect shows(screen, "READY TO CUT Flat length 81.48 mm Order: 2, 1")
-  expect shows(screen, "A punch has to be at least 1 mm thick.")
-  expect shows(screen, "Not saved: the disk is full")
-  expect shows(screen, "Thickness of the punch (mm): 0.5")
-}
-
-test "the longest order fits beside the longest flat length" {
-  longest = bent(List.filled(11, OutsideLength(100_000)), List.filled(10, 1))
-  expect shows(
-    screen_for(longest),
-    "READY TO CUT Flat length 1099999.85 mm Order: 1, 2, 3, 4, 5, 6, 7, 8, 9, 10",
-  )
-}
-
-test "a hemmed channel has its hems first on the screen and in the list, until there's no die" {
-  channel = with_hems([12, 40, 150, 40, 12], [180, 90, 90, 180])
-  Outcome { app, frame, .. } = run_keys("", channel)
-  expect shows(frame.text(), "READY TO CUT Flat length 246.93 mm Order: 1, 4, 2, 3")
-  expect table_rows(frame.text())[..4].map(row => row[5]) == ["11.54", "49.77", "197.16", "235.40"]
-  expect listed_steps(app.plan) == [
-    "Step 1: bend 1, marked face up. Bend to 135°, then close.",
-    "Step 2: bend 4, marked face up. Bend to 135°, then close.",
-    "Step 3: bend 2, marked face up.",
-    "Step 4: bend 3, marked face up.",
-  ]
-
-  unchecked = run_keys("d0\r", channel)
-  expect shows(unchecked.frame.text(), "READY TO CUT Flat length 246.93 mm brake not checked")
-  expect listed_steps(unchecked.app.plan).is_empty()
-}
-
-test "opposite hems stay first when a wall is flipped" {
-  part = with_hems([12, 60, 100, 60, 12], [180, 90, 90, -180])
-  Outcome { app, frame, .. } = run_keys("", part)
-  expect shows(frame.text(), "Order: 4, 1, 2, 3")
-  expect listed_steps(app.plan) == [
-    "Step 1: bend 4, marked face down. Bend to 135°, then close.",
-    "Step 2: bend 1, marked face up. Bend to 135°, then close.",
-    "Step 3: bend 2, marked face up.",
-    "Step 4: bend 3, marked face up.",
-  ]
-  expect shows(screen_after("{down}{down}f", part), "Order: 1, 4, 3, 2")
-}
-
-test "a bend comes first only while it's over 135°" {
-  sharpen = "{down}\t135.001\r"
-  cases: List<(Text, Text)> = [("", "1, 2"), (sharpen, "2, 1"), ("{sharpen}u", "1, 2")]
-  (keys, numbers) = each(cases)
-  screen = screen_after(keys, bent([30, 80, 20], [90, -135], die: 9))
-  expect shows(screen, "READY TO CUT Flat length 126.48 mm Order: {numbers}")
-}
-
-test "a ribbed panel's hems come before its ribs" {
-  expect shows(
-    screen_for(samples.ribbed_panel()),
-    "READY TO CUT Flat length 395.84 mm Order: 1, 10, 2, 5, 6, 9, 3, 4, 7, 8",
-  )
-}
-
-test "a step isn't given if its sheet can't be laid on the die" {
-  under_centerline = screen_for(bent([50, 80, 50, 20], [90, 90, -90], die: 9))
-  expect shows(under_centerline, "READY TO CUT Flat length 192.18 mm Order: 3, 1, 2")
-
-  sharp = screen_for(bent([20, 15, 50], [-135, 90], die: 9))
-  expect shows(sharp, "READY TO CUT Flat length 81.48 mm Order: 2, 1")
-}
-
-test "a tip that's just outside the opening lets the sheet lie on the die" {
-  cases: List<(OutsideLength, Text)> = [(44.21, "3, 1, 2"), (44.19, "1, 2, 3")]
-  (first, numbers) = each(cases)
-  expect shows(screen_for(bent([first, 80, 50, 20], [90, 90, -90], die: 9)), "Order: {numbers}")
-}
-
-test "a hem that has to end up under another is closed first" {
-  // The first hem leaves room for a thickness of metal under it, and the second is closed flat.
-  small = screen_for(bent([50, 80, 50], [180, 180], radii: [1.5, 0], die: 9))
-  expect shows(small, "READY TO CUT Flat length 179.86 mm Order: 2, 1")
-
-  // The wrong order crosses only between 179° and 180° here.
-  large = screen_for(bent([500, 800, 500], [180, 180], radii: [1.5, 0], die: 9))
-  expect shows(large, "READY TO CUT Flat length 1799.86 mm Order: 2, 1")
-}
-
-test "hems that don't meet, or whose edges only touch, keep their order" {
-  part = each(
-    bent([30, 80, 40], [180, 180], radii: [1.5, 0], die: 9),
-    with_hems([40, 80, 40], [180, 180]),
-  )
-  expect shows(screen_for(part), "READY TO CUT") and shows(screen_for(part), "Order: 1, 2")
-}
-
-test "a part isn't ready if every order closes a bend through other metal" {
-  part = bent([20, 50, 100, 80], [-180, -180, -180], radii: [0, 3, 1.5], die: 9)
-  expect shows(screen_for(part), "DO NOT CUT")
-  expect shows(screen_for(part), "No order of bends works: bend 3 folds the part into itself.")
-}
-
-// The bracket's own bend, made in a strip that was 77.2 long.
-const calibrating = "c77.2\r50\r30\r"
-
-test "a test bend calibrates the table" {
-  expect shows(screen_after(calibrating), "K-factor 0.358 (calibrated)")
-  expect part_after(calibrating) == Part.bracket()
-
-  screen = screen_after("{calibrating}\r\r")
-  expect shows(screen, "K-factor 0.358 (calibrated)") and shows(screen, "Flat length 77.20 mm")
-  expect not shows(screen, "test bend")
-  expect part_after("{calibrating}\r\ru") == Part.bracket()
-}
-
-test "a test bend can have its own angle and radius" {
-  expect shows(screen_after("c78.7\r50\r30\r60\r2"), "K-factor 0.412 (calibrated)")
-}
-
-const hem = Bend { angle: 180, radius: 0 }
-
-fn suggests(part: Part, radius: Str) -> Bool {
-  screen = screen_after("c", part)
-  shows(screen, "Angle, in degrees from flat 90° │") and shows(screen, "Inside radius {radius} │")
-}
-
-test "the dialog suggests a square bend, and passes over a hem for its radius" {
-  hemmed = Part.new(12, [(hem, 50), (Bend { radius: 2 }, 30)])
-  expect suggests(hemmed, "2")
-
-  screen = screen_after("{calibrating}\r\r", hemmed)
-  expect shows(screen, "k K-factor 0.449 (calibrated)") and shows(screen, "Flat length 88.32 mm")
-}
-
-test "the dialog suggests the thickness if there's only a hem, or no bend" {
-  hemmed = Part.new(12, [(hem, 50)])
-  expect suggests(hemmed, "1.5") and suggests(part_after("xt3\r"), "3")
-  expect shows(screen_after("{calibrating}\r\r", hemmed), "k K-factor 0.358 (calibrated)")
-}
-
-test "the suggested radius is from the first bend of at most 170°" {
-  (angle, radius) = each(("10", "4"), ("170", "4"), ("170.001", "1.5"))
-  expect suggests(part_after("t3\ra{up}\t{angle}\t4\r"), radius)
-}
-
-test "a hem can still be typed as the test bend" {
-  screen = screen_after("c61\r12\r50\r180\r0\r", Part.new(12, [(hem, 50)]))
-  expect shows(screen, "k K-factor 0.424 (calibrated)") and shows(screen, "Flat length 61.00 mm")
-}
-
-test "a test bend's radius is in the part's unit too" {
-  in_inches = part_after("ic3.85\r2\r2\r90\r1/8\r").material
-  expect in_inches.is_calibrated
-  expect in_inches == part_after("c97.79\r50.8\r50.8\r90\r3.175\r").material
-}
-
-test "any test bend of at least 45° is given the length that was cut" (seed: u64) {
-  var rng = random.new(seed)
-  var strip = handbook.draw_part(edit rng, 1)
-  strip.material = strip.material.with_k_factor(0.5)
-  cut = handbook.millimeters(handbook.flat_length(strip))
-  (turn, legs) = (strip.bends[0], strip.sections)
-
-  // Its angle and radius are typed over the bracket's, or left out where its own part suggests
-  // them.
-  is_typed = each(true, false)
-  var before = if is_typed { Part.bracket() } else { copy strip }
-  before.material = strip.material.with_k_factor(0.1)
-  angle = if is_typed or turn.angle != 90 { "{turn.angle}" } else { "" }
-  radius = if is_typed or turn.angle > 170 { "{turn.radius}" } else { "" }
-  var after = part_after("c{cut}\r{legs[0]}\r{legs[1]}\r{angle}\r{radius}\r", before)
-
-  expect after.material.is_calibrated == (turn.angle >= 45)
-  if turn.angle < 45 {
-    expect after == before
-    return
-  }
-
-  strip.material = after.material
-  expect (handbook.flat_length(strip) - F64(cut)).abs() < 1e-8
-  after.material = before.material
-  expect after == before
-}
-
-test "a test bend that's canceled or refused changes nothing" {
-  app = run_keys("{calibrating}{escape}").app
-  expect app.plan.part == Part.bracket() and app.mode is :browsing
-
-  keys = "c90\t50{down}30\r\r\r"
-  expect part_after(keys) == Part.bracket() and shows(screen_after(keys), "K-factor above 1")
-  expect shows(screen_after("c77\rabc\r30"), "First leg, outside: Type a length")
-  expect shows(screen_after("c\r\r\r\r\r"), "Fill in the three lengths")
-}
-
-test "a test bend of under 45° changes neither the K-factor nor its label" {
-  (earlier, label) = each(("", "0.440 (assumed)"), ("c77.2\r50\r30\r\r\r", "0.358 (calibrated)"))
-  (blank, angle) = each(("79.9", "10"), ("70", "10"), ("79.2", "44.999"))
-  keys = "{earlier}c{blank}\r50\r30\r{angle}\r\r"
-  expect part_after(keys) == part_after(earlier)
-
-  screen = screen_after(keys)
-  expect shows(screen, "A test bend has to be at least 45°.") and not shows(screen, "below 0")
-  expect shows(screen, "k K-factor {label}")
-}
-
-test "a test bend of exactly 45° is accepted, and the part's own bends may be slighter" {
-  screen = screen_after("\t10\rc79.2\r50\r30\r45\r\r")
-  expect shows(screen, "k K-factor 0.431 (calibrated)") and shows(screen, "READY TO CUT")
-}
-
-fn says_where_legs_end(screen: Str) -> Bool {
-  shows(screen, "The legs end at the far side of the curve,")
-    and shows(screen, "not at the corner where the outside faces would meet.")
-}
-
-test "the dialog says where the legs end only while its own angle is over 90°" {
-  screen = screen_after("c79\r50\r30\r135")
-  expect says_where_legs_end(screen) and shows(screen, "K-factor 0.415 (calibrated)")
-  expect shows(screen_after("\t135\rc79\r50\r30\r135\r\r"), "Flat length 79.00 mm")
-
-  // The lengths may still be blank, or wrong.
-  expect says_where_legs_end(screen_after("c{each("", "abc")}\r\r\r{each("90.001", "180")}"))
-}
-
-test "the dialog says nothing of the legs for a square or invalid angle, whatever the part's is" {
-  expect not screen_after("\t135\rc\r\r\r{each("", "90", "135{backspace}", "200")}")
-    .contains("legs end")
-}
-
-test "the dialog at its tallest hides nothing under the table" {
-  part = Part.new(50, [(Bend { angle: 135 }, 8)])
-  screen = screen_after("c1/3\r50\r30\r135", part, save_error: "the disk is full")
-
-  expect says_where_legs_end(screen)
-    and shows(screen, "5 places.")
-    and shows(screen, "Esc cancels.")
-  expect says_where_lengths_end(screen) and shows(screen, "DO NOT CUT Flat length 57.09 mm")
-  expect shows(screen, "Section 2 is too short for the tooling, which needs 10.00 mm.")
-  expect shows(screen, "Not saved: the disk is full")
-}
-
-test "another thickness or a typed K-factor is no longer calibrated" {
-  expect shows(screen_after("{calibrating}\r\rt2\r"), "K-factor 0.358 (assumed)")
-  expect shows(screen_after("{calibrating}\r\rk.4\r"), "K-factor 0.400 (assumed)")
-  expect shows(screen_after("{calibrating}\r\rt1.5\r"), "K-factor 0.358 (calibrated)")
-}
-
-test "m shows the marking list for the part as it is now" {
-  screen = screen_after("m{escape}100\rm")
-  expect shows(screen, "Flat length: 127.39 mm") and shows(screen, "1 98.70 up 90° 1.5")
-  expect part_after("m5\rxa") == Part.bracket()
-  expect shows(screen_after("mm"), "Side view")
-}
-
-test "the marking list's advice is in view as it opens, with nothing cut off" {
-  expect panel_lines(screen_after("\t135\rm"))[6..10] == [
-    "Lengths beside bends over 90° end at the far side of the curve,",
-    "not at the corner where the outside faces would meet.",
-    "If the drawing goes to the corner, shorten its lengths as you enter them.",
-    "Bend 1: take 4.24 mm off each side.",
-  ]
-  expect shows(screen_after("\t135\rim"), "Bend 1: take 0.167 in off each side.")
-  expect not screen_after(each("m", "\t90.001\rum", "\t135{down}2\rm")).contains("curve")
-}
-
-test "a marking list that was scrolled opens at its verdict again" {
-  scrolled = "{"a".repeat(30)}m{page_down}"
-  expect not panel_lines(screen_after(scrolled)).has("DO NOT CUT")
-  expect panel_lines(screen_after("{scrolled}mm"))[0] == "DO NOT CUT"
-}
-
-test "the verdict and the flat length stay in view in a long marking list" {
-  // The first is scrolled down, and the second has a page of reasons above its flat length.
-  screen = screen_after(each("{"a".repeat(30)}m{page_down}", "s60\r{"a".repeat(30)}m"))
-  expect shows(screen, "DO NOT CUT") and shows(screen, "Flat length")
 }
 
 test "i changes how lengths are typed and shown, and not the part's size" {
