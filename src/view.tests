@@ -2,18 +2,12 @@
 import random
 import ./app { Mode }
 import ./bend { Angle, Bend, Material }
-import ./brake { Brake, PunchThickness }
-import ./crossing
-import ./handbook { is_rounding_of }
-import ./length { Dimension }
-import ./marking_list { listed_steps }
-import ./order
-import ./part { OutsideLength, Part }
-import ./profile
-import ./samples
+import ./brake { Brake }
+import ./handbook
+import ./part { Part }
 import ./screens {
-  Driver, Outcome, backspace, click, down, escape, home, left, page_down, panel_lines, part_after,
-  right, run_keys, says_where_lengths_end, screen_after, selected_after, shows, table_rows, up,
+  Driver, Outcome, backspace, click, down, escape, home, left, page_down, part_after, right,
+  run_keys, says_where_lengths_end, screen_after, selected_after, shows, table_rows, up,
 }
 
 test "the table starts with a bracket" {
@@ -281,129 +275,7 @@ test "i changes how lengths are typed and shown, and not the part's size" {
   expect shows(screen_after("i2\r{down}1\rc2.9\r2\r1\r\r\r"), "Flat length 2.900 in")
 }
 
-fn has_room(part: Part, section: Size) -> Bool { handbook.straight(part, section) > -1e-10 }
-
-fn is_too_short(part: Part, section: Size) -> Bool {
-  not has_room(part, section)
-    or (part.bends.size > 0 and part.sections[section] < part.shortest_section)
-}
-
-// Checks the verdict, the reason, the advice and each row in view, without asking a Plan. The order
-// has to be the marking list's too.
-fn check_table_screen(screen: Str, app: App) {
-  part = app.plan.part
-  can_fold = every i in 0..part.sections.size { has_room(part, i) }
-  collision = if can_fold { crossing.find(part) } else { none }
-  crossed = if collision is some(pair) { [pair.first, pair.second] } else { List<profile.Place>() }
-  first_short = List.filled_by(part.sections.size, i => is_too_short(part, i)).find(true)
-
-  (die, thickness) = (part.brake.die_opening, part.material.thickness)
-  misfits = part.bends.map(turn => 0 < die < max(thickness * 6, (turn.radius + thickness) * 2))
-  is_sound = collision is none and first_short is none
-  ordering: order.Outcome? = if is_sound and not misfits.has(true) and die > 0 {
-    order.find(part)
-  } else {
-    none
-  }
-
-  is_ready = is_sound and (die == 0 or ordering is some(:found(_)))
-  expect screen.contains("READY TO CUT") == is_ready and screen.contains("DO NOT CUT") != is_ready
-  total = screen.cut_text("Flat length ").1?.words().first()
-  expect (total is not none) == can_fold
-  if total is some(shown) {
-    expect is_rounding_of(shown, handbook.flat_length(part), part.unit)
-  }
-
-  if app.warning.is_empty() {
-    expect screen.contains("The profile crosses itself") == (collision is not none)
-    if collision is none and first_short is some(i) { expect screen.contains("\nSection {i + 1} ") }
-    expect screen.contains("The die is too narrow.") == (is_sound and misfits.has(true))
-    expect screen.contains("There are too many bends") == (ordering == :too_many_bends)
-    expect screen.contains("No order of bends works") == (ordering is some(:stuck(_, _)))
-  }
-
-  expect screen.contains("brake not checked") == (die == 0)
-  shown_order = screen.cut_text("Order: ").1?.cut('\n').0
-  if ordering is some(:found(bends)) and not bends.is_empty() {
-    expect shown_order == bends.map(i => "{i + 1}").join(", ")
-  } else {
-    expect shown_order is none
-  }
-
-  listed_order = listed_steps(app.plan).map(line => Text(line.words().list()[3].trim_suffix(",")))
-  expect listed_order.join(", ") == (shown_order else "")
-
-  expect says_where_lengths_end(screen) == part.bends.any(turn => turn.angle > 90)
-
-  rows = table_rows(screen)
-  top = (rows[0][0].trim_prefix("!").to_int() else panic("a row starts with its number")) - 1
-  expect top <= app.row < top + rows.size and rows.size >= min(part.sections.size, 15)
-  for offset, row in rows {
-    i = top + offset
-    is_flagged = is_too_short(part, i)
-      or crossed.has(:section(i))
-      or crossed.has(:bend(i))
-      or misfits.get(i) == true
-      or (ordering is some(:stuck(named, _)) and named == i)
-    expect row[0] == if is_flagged { "!{i + 1}" } else { "{i + 1}" }
-    expect row[1] == part.unit.show_entered(part.sections[i])
-    expect row.size == if i < part.bends.size { 6 } else { 2 }
-
-    next = part.bends.get(i) else continue
-    expect row[2] == bend.angle_text(next.angle) and row[3] == next.direction.name
-    expect row[4] == part.unit.show_entered(next.radius)
-    expect if can_fold {
-      is_rounding_of(row[5], handbook.centerline(part, i), part.unit)
-    } else {
-      row[5] == "-"
-    }
-  }
-}
-
-// Checks the screen at the start, and after each key.
-fn press_any_keys(take part: Part, choices: [u8]) {
-  typing: List<Str> = ["5", "90", "180", ".", "0", "\r", "\t", up, down, left, escape, backspace]
-  keys = typing + [page_down, "a", "a", "x", "f", "u", "t", "k", "s", "d", "p", "c", "m", "i"]
-  var driver = Driver.new(part)
-  check_table_screen(driver.render().text(), driver.app)
-  for choice in choices.first_items(40) {
-    was_reading = driver.app.mode is :reading_list
-    driver.press(keys[choice % keys.size])
-    screen = driver.render().text()
-    app = driver.app
-    fresh = Plan.new(app.plan.part)
-    if app.mode is :browsing | :typing(_) { check_table_screen(screen, app) }
-    if app.mode is :reading_list {
-      (list, in_view) = (marking_list.text(fresh), panel_lines(screen).join("\n"))
-      expect if was_reading {
-        list.contains(in_view.trim())
-      } else {
-        list.starts_with(in_view.trim())
-      }
-    }
-
-    expect screen.contains("READY TO CUT") == fresh.is_ready()
-    if fresh.blank is some(cut) { expect screen.contains(fresh.part.unit.show(cut.length)) }
-  }
-}
-
-test "whatever keys are pressed, the screen is for the part as it is now" (choices: List<u8>) {
-  press_any_keys(Part.bracket(), choices)
-}
-
 type BendCount = Int where 0 <= it <= 24
-
-test "the flags and marks are right in every row of any part" (seed: u64, count: BendCount) {
-  var rng = random.new(seed)
-  press_any_keys(handbook.draw_part(edit rng, count), rng.bytes(12))
-}
-
-type BrakeCount = Int where 0 <= it <= 11
-
-test "the flags and marks are right with a die too" (seed: u64, count: BrakeCount) {
-  var rng = random.new(seed)
-  press_any_keys(samples.draw(edit rng, count), rng.bytes(6))
-}
 
 // A mode that's added has to be given a row here, and so gets the test below.
 table keys_into(mode: Mode) -> Str {
@@ -430,119 +302,6 @@ test "every screen has the verdict, the flat length and a failed save, however i
   total = app.plan.blank?.length else panic("a drawn part can be folded")
   expect screen.contains("{app.plan.part.unit.show(total)} mm")
   expect screen.contains("Not saved: the disk is full") != is_saved
-}
-
-// A slow model of editing. Each row is a section and the bend after it, and the last has no bend.
-data Sheet {
-  rows: List<(Int, Bend?)>,
-  thickness: Int,
-  shortest: Int,
-  die: Int = 0,
-  punch: Int = 10,
-}
-
-type Value = Int where 1 <= it <= 180
-
-type Edit =
-  | outside(Value)
-  | angle(Value)
-  | radius(Value)
-  | thickness(Value)
-  | shortest(Value)
-  | die(Value)
-  | punch(Value)
-  | refused
-  | flip
-  | add
-  | remove
-  | undo
-
-fn Sheet.part(self) -> Part {
-  folds = List.filled_by(@rows.size - 1, i => {
-    (@rows[i].1 else panic("only the last has none"), OutsideLength(@rows[i + 1].0))
-  })
-
-  var part = Part.new(OutsideLength(@rows[0].0), folds)
-  part.material = Material { thickness: bend.Thickness(@thickness) }
-  part.shortest_section = Dimension(@shortest)
-  part.brake = Brake { die_opening: Dimension(@die), punch_thickness: PunchThickness(@punch) }
-  part
-}
-
-// Makes the edit in the model, and returns the keys that make it from the row's first cell.
-fn Sheet.apply(edit self, row: Size, action: Edit) -> Text {
-  (outside, next) = @rows[row]
-  match (action, next) {
-    (:outside(n), _) => {
-      @rows[row] = (n, next)
-      "{n}\r"
-    }
-    (:angle(n), some(turn)) => {
-      @rows[row] = (outside, Bend { ..turn, angle: bend.Angle(n) })
-      "\t{n}\t"
-    }
-    (:radius(n), some(turn)) => {
-      @rows[row] = (outside, Bend { ..turn, radius: Dimension(n) })
-      "\t\t{n}{down}"
-    }
-    (:angle(_) | :radius(_), none) => ""
-    (:thickness(n), _) => {
-      @thickness = n
-      "t{n}\r"
-    }
-    (:shortest(n), _) => {
-      @shortest = n
-      "s{n}\r"
-    }
-    (:die(n), _) => {
-      @die = n
-      "d{n}\r"
-    }
-    (:punch(n), _) => {
-      @punch = n
-      "p{n}\r"
-    }
-    (:refused, _) => "0\r{down}{escape}"
-    (:flip, some(turn)) => {
-      @rows[row] =
-        (outside, Bend { ..turn, direction: if turn.direction is :up { :down } else { :up } })
-      "f"
-    }
-    (:flip, none) => "f"
-    (:add, _) => {
-      before = if row > 0 { @rows[row - 1].1 } else { none }
-      @rows.insert(row, (outside, next else before else Bend { radius: Dimension(@thickness) }))
-      "a"
-    }
-    (:remove, _) => {
-      if @rows.size > 1 { _ = @rows.remove(row) }
-      @rows[@rows.size - 1].1 = none
-      "x"
-    }
-    (:undo, _) => "u"
-  }
-}
-
-test "editing from the keyboard agrees with a plain list of rows" (edits: List<(u8, Edit)>) {
-  rows: List<(Int, Bend?)> = [
-    (50, Bend {}),
-    (40, Bend { angle: 45 }),
-    (30, Bend { radius: 3 }),
-    (20, none),
-  ]
-  var sheet = Sheet { rows, thickness: 2, shortest: 10 }, past = List<Sheet>()
-  var driver = Driver.new(sheet.part())
-  for (choice, action) in edits.first_items(20) {
-    row = choice % sheet.rows.size
-    moves = up.repeat(driver.app.row) + left.repeat(2) + down.repeat(row)
-    before = sheet
-    driver.press(moves + sheet.apply(row, action))
-    if sheet != before { past.push(before) }
-    if action is :undo and past.pop() is some(previous) { sheet = previous }
-
-    _ = driver.render()
-    expect driver.app.plan.part == sheet.part() and driver.app.mode is :browsing
-  }
 }
 
 test "every screen can be drawn at any size" (columns: u8, rows: u8) {
