@@ -1,4 +1,5 @@
 // What the table's screen says about the brake and the order.
+import ./length { Dimension }
 import ./marking_list { listed_steps }
 import ./part { OutsideLength }
 import ./samples { bent, with_hems }
@@ -14,6 +15,13 @@ test "the brake isn't checked until there's a die, or once that's undone" {
   expect shows(narrow, "DO NOT CUT Flat length 77.39 mm") and shows(narrow, "!1 50")
   expect shows(narrow, "The die is too narrow. It needs 9.00 mm.")
   expect screen_after("d9\rd8.999\ruum") == screen_after("m")
+}
+
+test "a die that's typed in inches is judged in inches, and keeps its size in millimeters" {
+  narrow = screen_after("ID11/32\r")
+  expect shows(narrow, "DO NOT CUT") and shows(narrow, "The die is too narrow. It needs 0.355 in.")
+  expect shows(screen_after("ID11/32\rD3/8\r"), "READY TO CUT Flat length 3.047 in Order: 1")
+  expect shows(screen_after("ID11/32\rD3/8\rI"), "d Die 9.525 mm")
 }
 
 test "eleven bends are ready again without a die" {
@@ -109,6 +117,17 @@ test "a hem that has to end up under another is closed first" {
   // The wrong order crosses only between 179° and 180° here.
   large = screen_for(bent([500, 800, 500], [180, 180], radii: [1.5, 0], die: 9))
   expect shows(large, "READY TO CUT Flat length 1799.86 mm Order: 2, 1")
+}
+
+test "so is one that's bent down, from either edge" {
+  cases: List<(List<Dimension>, Text, Text)> = [
+    ([1.5, 0], "2, 1", "50.39 130.32"),
+    ([0, 1.5], "1, 2", "49.54 129.47"),
+  ]
+  (radii, numbers, marks) = each(cases)
+  screen = screen_for(bent([50, 80, 50], [-180, -180], radii, die: 9))
+  expect shows(screen, "READY TO CUT Flat length 179.86 mm Order: {numbers}")
+  expect table_rows(screen)[..2].map(row => row[5]).join(" ") == marks
 }
 
 test "hems that don't meet, or whose edges only touch, keep their order" {

@@ -1,5 +1,5 @@
 // The table's keys: moving and typing, then the commands, and then which keys are which.
-import ./bend { Angle, Bend, Material }
+import ./bend { Bend, Material }
 import ./brake { Brake }
 import ./part { Part }
 import ./screens {
@@ -32,6 +32,12 @@ test "Left goes back within a value, so that a correction stays in its cell" {
   expect shows(screen_after("t12{left}.\r"), "Flat length 77.79 mm")
 }
 
+test "Left with Shift stays put, and with Ctrl or Alt goes back a word" {
+  (shift_left, alt_left, ctrl_left) = ("\x1b[1;2D", "\x1b[1;3D", "\x1b[1;5D")
+  expect part_after("35{shift_left}0\r").sections == [350, 30]
+  expect part_after("35{each(ctrl_left, alt_left)}1\r").sections == [135, 30]
+}
+
 test "Right stays within a value once Left or Home has been pressed in it" {
   expect part_after("35{each(left, home)}{right}{right}0\r") == Part.new(350, [(Bend {}, 30)])
 }
@@ -57,6 +63,15 @@ test "a refused value stays open to be corrected, and changes nothing" {
 test "Esc or an empty entry keeps the old value" {
   app = run_keys(each("99{escape}", "\r\r")).app
   expect app.plan.part == Part.bracket() and app.mode is :browsing
+}
+
+test "a paste begins no value, but goes into one that's open" {
+  paste = "\x1b[200~60\x1b[201~"
+  app = run_keys(paste).app
+  expect app.plan.part == Part.bracket() and app.mode is :browsing
+
+  expect part_after("\r{paste}\r").sections == [60, 30]
+  expect shows(screen_after("\r{paste}\r"), "Flat length 87.39 mm")
 }
 
 test "letters that are typed into a value aren't commands" {

@@ -3,6 +3,7 @@ import sockets { FakeSignals }
 import system { FakeDisk, FakeEnv, FakeLog, FakeStdin, FakeStdout }
 import unix { FakeTerminal }
 import ./brake { Brake }
+import ./screens { shows }
 
 with Env = FakeEnv { vars: Map(), arguments: ["part.json"] },
   Fs, Disk, FileInfo, FileControl = FakeDisk.new(),
@@ -131,6 +132,16 @@ test "--list needs no terminal, and its exit code says whether the part is ready
 
   Env.arguments = ["--list"]
   expect main() == 2
+}
+
+test "a file's lengths are millimeters, even if it's listed in inches" {
+  run_as_written()
+  Env.arguments = ["--list", "part.json"]
+  Fs.files["part.json"] = copy `{"unit":"inches","sections":[50.8,25.4],"bends":[{}]}`.bytes
+  expect main() == 0 and Stdout.out.starts_with("READY TO CUT\n\nFlat length: 2.897 in\n")
+
+  list = Stdout.out.utf8_lossy()
+  expect shows(list, "1 1.949 up 90°") and shows(list, "1 2 1.882") and shows(list, "2 1 0.882")
 }
 
 test "--list gives a figure for each bend of over 90° and at most 170°" {

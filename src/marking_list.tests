@@ -38,6 +38,19 @@ test "a part that isn't ready says so first, with every reason" {
   ]
 }
 
+test "a crossing, a short section and a narrow die are listed in that order, with no steps" {
+  plan = Plan.new(bent([50, 8, 30, 50], die: 8))
+  expect listed_steps(plan).is_empty()
+  expect text(plan).starts_with("""
+    DO NOT CUT
+    - The profile crosses itself: section 4 runs into section 1.
+    - Section 2 is too short for the tooling, which needs 10.00 mm.
+    - The die is too narrow. It needs 9.00 mm.
+
+    Flat length: 130.18 mm
+    """)
+}
+
 test "a part that can't be folded has nothing to cut or mark" {
   expect text(Plan.new(Part.new(12, [(Bend { radius: 20 }, 50)])))
     == "DO NOT CUT\n- Section 1 has no room for its bends. It needs 21.50 mm.\n"

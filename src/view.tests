@@ -3,8 +3,10 @@ import random
 import ./app { Mode }
 import ./handbook
 import ./part { Part }
+import ./samples { bent }
 import ./screens {
-  Driver, Outcome, down, page_down, run_keys, says_where_lengths_end, screen_after, shows, up,
+  Driver, Outcome, down, page_down, run_keys, says_where_lengths_end, screen_after, screen_for,
+  shows, table_rows, up,
 }
 
 test "the table starts with a bracket" {
@@ -35,6 +37,12 @@ test "a part stops being ready as soon as it crosses itself" {
   screen = screen_after("{open_box}{up}30\r{down}60\r")
   expect shows(screen, "DO NOT CUT") and shows(screen, "section 4 runs into section 1")
   expect shows(screen, "!1 50") and shows(screen, "!4 60")
+}
+
+test "a part with several faults has each of its rows flagged, and its first reason shown" {
+  screen = screen_for(bent([50, 8, 30, 50], die: 8))
+  expect table_rows(screen).map(row => row[0]) == ["!1", "!2", "!3", "!4"]
+  expect shows(screen, "The profile crosses itself: section 4 runs into section 1. (+2 more)")
 }
 
 fn color_after(keys: Str, words: Str) -> tui.Color? {
