@@ -12,7 +12,7 @@ import ./typed
 pub type Column = outside | angle | radius
 
 // `next` and `previous` go through the cells in reading order, and `to` goes straight to one.
-pub type Step = up | down | next | previous | to(row: Size, Column)
+pub type Move = up | down | next | previous | to(row: Size, Column)
 
 pub type Field =
   | cell(Column)
@@ -78,17 +78,17 @@ pub fn App.select(edit self, row: Size, column: Column) {
 }
 
 // As in a spreadsheet, moving away accepts what's typed, and a value that's refused stops the move.
-pub fn App.move(edit self, step: Step) {
+pub fn App.move(edit self, move: Move) {
   claim has_taken_entry(@plan.part, old self)
 
   // A value that's still open is still for the same cell.
   claim if @mode is :typing(_) { (@mode, @row, @column) == old (@mode, @row, @column) }
-  claim if @mode is :browsing and step is :to(row, column) and row < @plan.part.bends.size {
+  claim if @mode is :browsing and move is :to(row, column) and row < @plan.part.bends.size {
     @row == row and @column == column
   }
 
   if not @accept_entry() { return }
-  match (step, @column) {
+  match (move, @column) {
     (:up, _) => if @row > 0 { @select(@row - 1, @column) }
     (:down, _) => @select(@row + 1, @column)
     (:next, :outside) | (:previous, :radius) => @select(@row, :angle)

@@ -1,9 +1,8 @@
-// The table of sections and bends, and the keys and clicks that work on it.
+// Draws the table of sections and bends.
 import extra/term_ui as ui
-import extra/tui { Event, Style }
-import ./app { App, Column, Step }
+import extra/tui { Style }
+import ./app { App, Column }
 import ./bend
-import ./command
 import ./plan { Plan }
 
 table Heading | title: Str | min_width: Size | align: ui.Align | column: Column? {
@@ -15,66 +14,62 @@ table Heading | title: Str | min_width: Size | align: ui.Align | column: Column?
   mark        | "Mark"     | 6               | :right          | none
 }
 
-pub fn show(edit app: App) {
+// Where the member has pointed in the table. A click has no column if it's on a part of the row
+// that can't be typed in. If nothing has happened, the table is scrolled to the row that's
+// selected.
+pub type Selection = clicked(row: Size, Column?) | scrolled_to(row: Size)
+
+pub fn show(app: App) -> Selection {
   rows = List.filled_by(app.plan.part.sections.size, row => {
     Heading.all.map(heading => cell_text(app.plan, row, heading))
   })
 
-  // A column is as wide as its widest cell, so that no digit is cut off.
-  widths: List<Size> = Heading.all.map(heading => {
-    max(rows.map(cells => cells[Int(heading)].char_count()).max() else 0, heading.min_width)
-  })
-
-  // Besides the columns, there are the gaps between them, a scrollbar and two borders.
-  width = widths.sum() + (widths.size - 1) + 3
-  ui.panel("Sections and bends", width: :fixed(width), () => {
+  widths = column_widths(rows)
+  var clicked: Selection? = none, selected = app.row
+  ui.panel("Sections and bends", width: :fixed(panel_width(widths)), () => {
     ui.row(gap: 1, style: Style { bold: true }, () => {
       for heading in Heading.all { cell(heading.title, heading, widths) }
     })
 
     // A `table_list` would keep the clicks between its columns to itself.
-    var clicked: Step? = none
-    selected = ui.list("table", rows.size, app.row, row => ui.row(gap: 1, () => {
-      if ui.is_clicked() { clicked = :to(row, app.column) }
-      color: tui.Color = if is_flagged(app.plan, row) { :red } else { :usual }
-      for heading in Heading.all {
-        style = Style { color, reverse: row == app.row and heading.column == app.column }
-        ui.row(() => {
-          cell(rows[row][Int(heading)], heading, widths, style)
-          if heading.column is some(column) and ui.is_clicked() { clicked = :to(row, column) }
-        })
-      }
-    }))
+    selected = ui.list("table", rows.size, app.row, row => {
+      if show_row(app, row, rows[row], widths) is some(click) { clicked = click }
+    })
+  })
 
-    if clicked is some(step) {
-      app.warning.clear()
-      app.move(step)
-    } else if app.mode is :browsing {
-      // A value that's being typed belongs to the selected row, so the wheel mustn't move it.
-      app.select(selected, app.column)
+  clicked else :scrolled_to(selected)
+}
+
+// A column is as wide as its widest cell, so that no digit is cut off.
+fn column_widths(rows: [List<Text>]) -> List<Size> {
+  Heading.all.map(heading => {
+    max(rows.map(cells => cells[Int(heading)].char_count()).max() else 0, heading.min_width)
+  })
+}
+
+// Besides the columns, there are the gaps between them, a scrollbar and two borders.
+fn panel_width(widths: [Size]) -> Size { widths.sum() + (widths.size - 1) + 3 }
+
+// Returns the click on this row, if there is one.
+fn show_row(app: App, row: Size, texts: [Text], widths: [Size]) -> Selection? {
+  var clicked: Selection? = none
+  color: tui.Color = if is_flagged(app.plan, row) { :red } else { :usual }
+  ui.row(gap: 1, () => {
+    if ui.is_clicked() { clicked = :clicked(row, none) }
+    for heading in Heading.all {
+      style = Style { color, reverse: row == app.row and heading.column == app.column }
+      ui.row(() => {
+        cell(texts[Int(heading)], heading, widths, style)
+        if heading.column is some(column) and ui.is_clicked() { clicked = :clicked(row, column) }
+      })
     }
   })
+
+  clicked
 }
 
 fn cell(text: Str, heading: Heading, widths: [Size], style: Style = Style {}) {
   ui.label(text, style: style, align: heading.align, width: :fixed(widths[Int(heading)]))
-}
-
-pub fn step_for(event: Event) -> Step? {
-  match event {
-    :key(:up, _) => :up
-    :key(:down, _) => :down
-    :key(:left, _) | :key(:tab, :shift) => :previous
-    :key(:right | :tab, _) => :next
-    else => none
-  }
-}
-
-pub fn handle_keys(edit app: App) {
-  if ui.is_pressed(:enter) { app.begin_entry(:cell(app.column)) }
-  if command.is_pressed('a', help: "add") { app.add_section() }
-  if command.is_pressed('x', help: "remove") { app.remove_section() }
-  if command.is_pressed('f', help: "flip") { app.flip_bend() }
 }
 
 fn is_flagged(plan: Plan, row: Size) -> Bool {

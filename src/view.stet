@@ -1,10 +1,10 @@
-// What the screen shows, and what each key does.
+// What the screen shows. controls.stet says what each key and click does.
 import extra/term_ui as ui
 import extra/tui { Run, Style }
 import ./app { App }
 import ./bend_table
-import ./calibration_form { Form }
-import ./command
+import ./calibration_form
+import ./controls
 import ./marking_list
 import ./plan { Plan }
 import ./sketch
@@ -24,34 +24,28 @@ pub const theme = ui.Theme {
 // This runs again after every key or timer, so change the state only inside a handler, such as
 // `if ui.is_pressed(…)`.
 pub fn show(edit app: App) {
-  // The keys that move are taken first, so that they work while a value is being typed too. Those
-  // that move within the value are left for its input.
-  ui.intercept_keys(event => {
-    app.warning.clear()
-    if app.mode is not :browsing | :typing(_) { return false }
-    if edit app.mode is :typing(entry) {
-      if event is :key(:left | :home, _) { entry.has_gone_back = true }
-      if entry.has_gone_back and event is :key(:left | :right, _) { return false }
-    }
-
-    app.move(bend_table.step_for(event) else return false)
-    true
-  })
-
+  controls.intercept_moves(edit app)
   if app.mode is :reading_list { list_panel(app.plan) } else { table_and_sketch(edit app) }
   status(app)
   match app.mode {
-    :browsing => commands(edit app)
+    :browsing => {
+      controls.handle_table_keys(edit app)
+      ui.key_help()
+    }
     :typing(_) => prompt(edit app)
     :calibrating(_) => calibration(edit app)
-    :reading_list => list_commands(edit app)
+    :reading_list => {
+      controls.handle_list_keys(edit app)
+      ui.key_help()
+    }
   }
 }
 
 fn table_and_sketch(edit app: App) {
   settings(app)
   ui.row(height: :fill, () => {
-    bend_table.show(edit app)
+    selection = bend_table.show(app)
+    controls.handle_selection(edit app, selection)
     ui.panel("Side view", width: :fill, () => {
       ui.canvas((edit frame) => sketch.draw(edit frame, app.plan, app.selected_place()))
     })
@@ -128,31 +122,6 @@ fn message(app: App) {
   ui.label("{first}{more}", style: Style { color: :red })
 }
 
-fn commands(edit app: App) {
-  bend_table.handle_keys(edit app)
-  if command.is_pressed('u', help: "undo") { app.undo() }
-  if command.is_pressed('t') { app.begin_entry(:thickness) }
-  if command.is_pressed('k') { app.begin_entry(:k_factor) }
-  if command.is_pressed('s') { app.begin_entry(:shortest_section) }
-  if command.is_pressed('d') { app.begin_entry(:die_opening) }
-  if command.is_pressed('p') { app.begin_entry(:punch_thickness) }
-  if command.is_pressed('c', help: "calibrate") { app.mode = :calibrating(Form.new(app.plan.part)) }
-  if command.is_pressed('m', help: "marks") { app.mode = :reading_list }
-  if command.is_pressed('i', help: "in/mm") { app.switch_unit() }
-  if command.is_pressed('q', help: "quit") { ui.quit() }
-
-  // Any other character begins a value, so that `,8` is refused whole and isn't taken for 8. This
-  // has to come after the commands.
-  ui.on_event(event => {
-    :key(:char(first), :plain) = event else return false
-    if first == ' ' or first.is_unsafe_to_print() { return false }
-    app.begin_entry(:cell(app.column), "{first}")
-    true
-  })
-
-  ui.key_help()
-}
-
 fn prompt(edit app: App) {
   unit = app.plan.part.unit
   if edit app.mode is not :typing(entry) { return }
@@ -167,16 +136,14 @@ fn prompt(edit app: App) {
     :punch_thickness => "Thickness of the punch ({unit.symbol}):"
   }
 
-  var is_entered = false
+  var is_submitted = false
   ui.row(gap: 1, () => {
     ui.label(question, style: Style { bold: true })
-    is_entered = ui.text_input("entry", edit entry.text, placeholder: "Esc to cancel")
+    is_submitted = ui.text_input("entry", edit entry.text, placeholder: "Esc to cancel")
   })
 
   ui.focus("entry")
-
-  if is_entered { _ = app.accept_entry() }
-  if ui.is_pressed(:escape) { app.mode = :browsing }
+  controls.handle_entry_keys(edit app, is_submitted)
 }
 
 fn calibration(edit app: App) {
@@ -196,10 +163,4 @@ fn list_panel(plan: Plan) {
   ui.panel("Marking list", height: :fill, padding: (1, 0), () => {
     ui.scroll_list("list", lines.size, i => ui.label(lines[i]))
   })
-}
-
-fn list_commands(edit app: App) {
-  if ui.is_pressed(:escape, help: "back") or command.is_pressed('m') { app.mode = :browsing }
-  if command.is_pressed('q', help: "quit and print") { ui.quit() }
-  ui.key_help()
 }
