@@ -5,6 +5,7 @@ import ./flat
 import ./handbook
 import ./length { Dimension }
 import ./part { OutsideLength }
+import ./profile { Point }
 import ./samples
 import ./solids
 
@@ -120,7 +121,10 @@ fn part_of(folds: [Fold]) -> Part {
 // A slow model that shares no geometry with the code. It walks down the middle of the metal in
 // small steps, and returns each point with how far along it is.
 fn walk(part: Part) -> List<(Point, F64)> {
-  var trail = List<(Point, F64)>(), at: Point = vec2(0.0, 0.0), heading = 0.0, along = 0.0
+  var trail = List<(Point, F64)>()
+  var at: Point = vec2(0.0, 0.0)
+  var heading = 0.0
+  var along = 0.0
   for i in 0..part.sections.size {
     var stretches: List<(F64, F64)> = [(length.to_mm(flat.straight(part, i)), 0.0)]
     if part.bends.get(i) is some(bend) {

@@ -1,11 +1,13 @@
 // One step at the brake, which makes one bend.
 import vectors { vec2 }
 import ./bend { Angle, Bend }
-import ./crossing { Hull }
+import ./crossing
 import ./flat
+import ./hull { Hull, max_overlap }
 import ./length { Length }
 import ./part { Part }
 import ./profile { Piece, Point, unit_vector }
+import ./swing
 
 // The punch goes no further than this. A sharper bend is closed afterward, in the same step.
 pub const max_stroke: Angle = 135
@@ -63,7 +65,7 @@ pub fn failure(part: Part, index: Size, unmade: [Size]) -> Failure? {
   // Closing turns all that's after the curve about its center, which is the hulls from `at` on. The
   // curve itself only grows, and the finished part has the whole of it.
   closing = part.bends[index].radians() - stroke.bends[index].radians()
-  if crossing.collides(hulls[..at], hulls[at..], vee.center, closing * curve.turn.sign()) {
+  if swing.is_blocked(hulls[..at], hulls[at..], vee.center, closing * curve.turn.sign()) {
     return :folds_into_itself
   }
 
@@ -142,7 +144,7 @@ fn Vee.is_hit(self, tool: Tool, width: F64, hull: Hull) -> Bool {
 // A tool has no end, so it can't lie inside a hull. If they overlap, a line between two of the
 // hull's corners enters the tool.
 fn Vee.is_entered(self, tool: Tool, width: F64, hull: Hull) -> Bool {
-  reach = width / 2.0 - crossing.max_overlap
+  reach = width / 2.0 - max_overlap
 
   // The tool's left half is its right half in a mirror.
   for right in [@up.perpendicular(), -@up.perpendicular()] {
@@ -174,8 +176,8 @@ fn clip(a: Point, b: Point, reach: F64) -> (Point, Point)? {
 // `depth` is greatest at an end, and least at an end or where it's nearest to the center.
 fn Vee.is_past_face(self, tool: Tool, start: Point, end: Point) -> Bool {
   [start, end, nearest_to_origin(start, end)].any(point => match tool {
-    :punch => @depth(point) < @inside_radius - crossing.max_overlap
-    :die => @depth(point) > @outside_radius + crossing.max_overlap
+    :punch => @depth(point) < @inside_radius - max_overlap
+    :die => @depth(point) > @outside_radius + max_overlap
   })
 }
 
