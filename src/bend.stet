@@ -14,6 +14,11 @@ pub fn Direction.opposite(self) -> Direction {
   if self is :up { :down } else { :up }
 }
 
+// In the side view, up is counterclockwise, which is positive.
+pub fn Direction.sign(self) -> F64 {
+  if self is :up { 1.0 } else { -1.0 }
+}
+
 pub data Bend { angle: Angle = 90, direction: Direction = :up, radius: Dimension = 1.5 }
 
 pub type Thickness = Dimension where it >= 0.01

@@ -85,13 +85,13 @@ pub fn fold(part: Part, unmade: [Size] = []) -> List<Piece> {
       start: straight.point_at(1.0),
       heading: straight.heading_at(1.0),
       length: bend.radians() * (F64(bend.radius) + thickness / 2.0),
-      turn: if bend.direction is :up { bend.radians() } else { -bend.radians() },
+      turn: bend.direction.sign() * bend.radians(),
       thickness,
     }
 
     is_made = not unmade.has(i)
     if not is_made {
-      (curve.length, curve.turn) = (flat_length(bend, part.material), 0.0)
+      (curve.length, curve.turn) = (allowance_in_mm(bend, part.material), 0.0)
     }
 
     prove carries_on(straight, curve) and carries_on(straight, curve.halves()[0])
@@ -103,7 +103,7 @@ pub fn fold(part: Part, unmade: [Size] = []) -> List<Piece> {
   pieces
 }
 
-fn flat_length(turn: Bend, material: Material) -> F64 {
+fn allowance_in_mm(turn: Bend, material: Material) -> F64 {
   length.to_mm(bend.allowance(turn, material))
 }
 
@@ -127,7 +127,7 @@ spec fn has_its_shape(piece: Piece, part: Part, unmade: [Size]) -> Bool {
     :section(i) => i < part.sections.size and is_straight_of(piece, flat.straight(part, i))
     :bend(i) if unmade.has(i) => i < part.bends.size
       and piece.turn == 0.0
-      and identical(piece.length, flat_length(part.bends[i], part.material))
+      and identical(piece.length, allowance_in_mm(part.bends[i], part.material))
     :bend(i) => i < part.bends.size and is_curve_of(piece, part.bends[i], thickness)
   }
 }
