@@ -5,11 +5,11 @@ import ./flat
 import ./hull { Hull }
 import ./length { Length }
 import ./part { Part }
-import ./profile { Piece }
+import ./profile { Piece, Place }
 import ./swing
-import ./vee { Vee }
+import ./vee { Tool, Vee }
 
-// The punch goes no further than this. A sharper bend is closed afterward, in the same step.
+// The punch goes no further than this. A bend past it is closed afterward, in the same step.
 pub const max_stroke: Angle = 135
 
 // The span is worked out in floats, which mustn't turn away a flat that's exactly long enough.
@@ -22,6 +22,10 @@ pub table Failure   | phrase: Str {
   folds_into_itself | "folds the part into itself"
 }
 
+// The part at the end of the stroke: the bend's V, and the metal on each side of its curve. The
+// tools are shaped to that curve, so it only touches them, and is left out.
+type StrokeEnd { vee: Vee, before: List<Hull>, after: List<Hull> }
+
 pub fn needs_closing(turn: Bend) -> Bool { turn.angle > max_stroke }
 
 // Returns the first thing that goes wrong in making bend `index`, if the bends in `unmade` are left
@@ -30,53 +34,22 @@ pub fn failure(part: Part, index: Size, unmade: [Size]) -> Failure? {
   // No step that passes leaves the part crossing itself, even if it's closed after the stroke.
   claim if result is none { crossing.find(part, unmade) is none }
 
-  // A setback is the same at any angle from 90° up, so this keeps the straights as they are.
-  var stroke = part
-  stroke.set_bend(index, Bend {
-    ..part.bends[index],
-    angle: min(part.bends[index].angle, max_stroke),
-  })
+  if not spans_die(part, index, unmade) { return :cannot_span }
 
-  if not spans_die(stroke, index, unmade) { return :cannot_span }
-
-  pieces = profile.fold(stroke, unmade)
-  at = find_bend(pieces, index)
-  curve = pieces[at]
-  vee = Vee.at_end(stroke.bends[index], curve)
-
-  // The tools are shaped to the bend's own curve, so that only touches them.
-  hulls = pieces.filter(piece => piece.place != curve.place).map(piece => Hull.new(piece))
-  (punch, die) = (F64(part.brake.punch_thickness), F64(part.brake.die_opening))
-  if hulls.any(hull => vee.metal_hits(:punch, punch, hull)) { return :hits_punch }
-  if hulls.any(hull => vee.metal_hits(:die, die, hull)) { return :hits_die }
+  end = StrokeEnd.new(part, index, unmade)
+  if end.hits(:punch, F64(part.brake.punch_thickness)) { return :hits_punch }
+  if end.hits(:die, F64(part.brake.die_opening)) { return :hits_die }
   if starts_in_die(part, index, unmade) { return :hits_die }
   if crossing.find(part, unmade) is not none { return :folds_into_itself }
-  if not needs_closing(part.bends[index]) { return none }
-
-  // Closing turns all that's after the curve about its center, which is the hulls from `at` on. The
-  // curve itself only grows, and the finished part has the whole of it.
-  closing = part.bends[index].radians() - stroke.bends[index].radians()
-  if swing.is_blocked(hulls[..at], hulls[at..], vee.center, closing * curve.turn.sign()) {
-    return :folds_into_itself
-  }
-
+  if end.closes_through_metal(part.bends[index]) { return :folds_into_itself }
   none
 }
 
-// Returns the position of the bend's first piece.
-fn find_bend(pieces: [Piece], index: Size) -> Size {
-  pieces.find_where(piece => piece.place == :bend(index)) else panic("every bend has metal")
-}
-
-// Whether metal is in the die's way as the sheet is laid on it, with the bend still flat.
-fn starts_in_die(part: Part, index: Size, unmade: [Size]) -> Bool {
-  pieces = profile.fold(part, unmade + [index])
-  vee = Vee.at_start(part.bends[index], pieces[find_bend(pieces, index)])
-  pieces.any(piece => vee.metal_hits(:die, F64(part.brake.die_opening), Hull.new(piece)))
-}
+// The bend as the punch leaves it, before any closing.
+fn as_punched(turn: Bend) -> Bend { Bend { ..turn, angle: min(turn.angle, max_stroke) } }
 
 fn spans_die(part: Part, index: Size, unmade: [Size]) -> Bool {
-  half_angle = part.bends[index].radians() / 2.0
+  half_angle = as_punched(part.bends[index]).radians() / 2.0
   outside_radius = F64(part.bends[index].radius) + F64(part.material.thickness)
   needed =
     (F64(part.brake.die_opening) / 2.0 - outside_radius * half_angle.sin()) / half_angle.cos()
@@ -98,4 +71,45 @@ fn flat_metal(part: Part, first: Size, last: Size) -> Length {
   }
 
   total
+}
+
+fn StrokeEnd.new(take part: Part, index: Size, unmade: [Size]) -> StrokeEnd {
+  // A setback is the same at any angle from 90° up, so this keeps the straights as they are.
+  part.set_bend(index, as_punched(part.bends[index]))
+
+  pieces = profile.fold(part, unmade)
+  curve = find_piece(pieces, :bend(index))
+  next_section = find_piece(pieces, :section(index + 1))
+  StrokeEnd {
+    vee: Vee.at_end(part.bends[index], pieces[curve]),
+    before: pieces[..curve].map(piece => Hull.new(piece)),
+    after: pieces[next_section..].map(piece => Hull.new(piece)),
+  }
+}
+
+fn StrokeEnd.hits(self, tool: Tool, width: F64) -> Bool {
+  @before.any(hull => @vee.metal_hits(tool, width, hull))
+    or @after.any(hull => @vee.metal_hits(tool, width, hull))
+}
+
+// Whether metal is in the die's way as the sheet is laid on it, with the bend still flat.
+fn starts_in_die(part: Part, index: Size, unmade: [Size]) -> Bool {
+  pieces = profile.fold(part, unmade + [index])
+  vee = Vee.at_start(part.bends[index], pieces[find_piece(pieces, :bend(index))])
+  opening = F64(part.brake.die_opening)
+  pieces.any(piece => vee.metal_hits(:die, opening, Hull.new(piece)))
+}
+
+// Closing turns all that's after the curve about its center, until the bend is `finished`. The
+// curve itself only grows, so the search for a crossing in the finished part covers it.
+fn StrokeEnd.closes_through_metal(self, finished: Bend) -> Bool {
+  if not needs_closing(finished) { return false }
+
+  angle = (finished.radians() - as_punched(finished).radians()) * finished.direction.sign()
+  swing.is_blocked(@before, @after, @vee.center, angle)
+}
+
+// Returns the position of a place's first piece.
+fn find_piece(pieces: [Piece], place: Place) -> Size {
+  pieces.find_where(piece => piece.place == place) else panic("every section and bend has metal")
 }
