@@ -80,6 +80,10 @@ pub fn fold(part: Part, unmade: [Size] = []) -> List<Piece> {
     prove every j in 1..pieces.size { carries_on(pieces[j - 1], pieces[j]) }
 
     bend = part.bends.get(i) else break
+
+    // Multiplying by a sign is exact.
+    prove identical(1.0 * bend.radians(), bend.radians())
+      and identical(-1.0 * bend.radians(), -bend.radians())
     var curve = Piece {
       place: :bend(i),
       start: straight.point_at(1.0),
