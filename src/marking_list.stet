@@ -22,7 +22,6 @@ pub fn text(plan: Plan) -> Text {
     "{plan.verdict()}\n".bytes + plan.reasons().flat_map(reason => "- {reason}\n".bytes)
 
   // It begins with the verdict and every reason, and that's all if the part can't be folded.
-  claim result.starts_with(plan.verdict())
   claim if plan.blank is none { result == opening }
   claim if plan.blank is some(blank) {
     result.bytes.starts_with(

@@ -8,10 +8,10 @@ import ./order { Outcome }
 import ./part { Part }
 import ./profile { Place }
 
-// Each case holds a section's index.
-pub type Problem = no_room_for_bends(Size) | too_short_for_tooling(Size)
+// The ways in which a section can be too short. Each case holds the section's index.
+pub type SectionProblem = no_room_for_bends(Size) | too_short_for_tooling(Size)
 
-fn Problem.section(self) -> Size {
+fn SectionProblem.section(self) -> Size {
   match self {
     :no_room_for_bends(i) | :too_short_for_tooling(i) => i
   }
@@ -20,24 +20,29 @@ fn Problem.section(self) -> Size {
 pub type Plan {
   pub readonly part: Part,
   pub readonly blank: Flat?,
-  pub readonly problems: List<Problem>,
-  pub readonly collision: Crossing?,
+  pub readonly section_problems: List<SectionProblem>,
+  pub readonly crossing: Crossing?,
+  is_otherwise_ready: Bool,
+  // This is none if no order was sought.
   pub readonly ordering: Outcome?,
 }
   claim if @blank is some(cut) { flat.is_blank_for(cut, @part) }
   claim (@blank is none) == any i in 0..@part.sections.size { flat.straight(@part, i) < 0 }
-  // Every problem that the part has is listed, and no other.
-  claim every problem: Problem { @problems.has(problem) == has_problem(@part, problem) }
+  // Every problem that a section has is listed, and no other.
+  claim every problem: SectionProblem {
+    @section_problems.has(problem) == has_problem(@part, problem)
+  }
   // A part that can't be folded at all has no profile to test.
-  claim @collision == if @blank is none { none } else { crossing.find(@part) }
+  claim @crossing == if @blank is none { none } else { crossing.find(@part) }
+  claim @is_otherwise_ready == can_otherwise_be_cut(@part)
   claim @ordering
-    == if is_otherwise_ready(@part) and @part.needs_order() { order.find(@part) } else { none }
+    == if @is_otherwise_ready and @part.needs_order() { order.find(@part) } else { none }
   claim if @ordering is some(:found(run)) { order.is_order(@part, run) }
   claim if @ordering is some(:stuck(_, _)) {
     every run: List<Size> { not order.is_order(@part, run) }
   }
 
-spec fn has_problem(part: Part, problem: Problem) -> Bool {
+spec fn has_problem(part: Part, problem: SectionProblem) -> Bool {
   match problem {
     :no_room_for_bends(i) => i < part.sections.size and flat.straight(part, i) < 0
     :too_short_for_tooling(i) => {
@@ -46,13 +51,13 @@ spec fn has_problem(part: Part, problem: Problem) -> Bool {
   }
 }
 
-// This goes by the part alone, and by nothing that a Plan has stored.
+// The spec of `Plan.is_ready`. It goes by the part alone, and by nothing that a Plan has stored.
 pub spec fn can_be_cut(part: Part) -> Bool {
-  is_otherwise_ready(part) and (not part.needs_order() or order.find(part) is :found(_))
+  can_otherwise_be_cut(part) and (not part.needs_order() or order.find(part) is :found(_))
 }
 
 // Whether nothing but the order of its bends could hold the part back.
-pub spec fn is_otherwise_ready(part: Part) -> Bool {
+pub spec fn can_otherwise_be_cut(part: Part) -> Bool {
   (every i in 0..part.sections.size { not is_too_short(part, i) })
     and crossing.find(part) is none
     and not part.is_die_too_narrow()
@@ -67,53 +72,47 @@ pub spec fn is_too_short(part: Part, section: Size) -> Bool {
 pub fn Plan.new(take part: Part) -> Plan {
   claim result.part == part
 
-  var problems = List<Problem>()
+  var section_problems = List<SectionProblem>()
   for i, outside in part.sections {
-    if flat.straight(part, i) < 0 { problems.push(:no_room_for_bends(i)) }
+    if flat.straight(part, i) < 0 { section_problems.push(:no_room_for_bends(i)) }
 
     // A part with no bends never goes into the brake.
     if not part.bends.is_empty() and outside < part.shortest_section {
-      problems.push(:too_short_for_tooling(i))
+      section_problems.push(:too_short_for_tooling(i))
     }
   }
 
   blank = flat.unfold(part)
-  collision = if blank is none { none } else { crossing.find(part) }
-  is_sound = problems.is_empty() and collision is none and not part.is_die_too_narrow()
-  ordering: Outcome? = if is_sound and part.needs_order() { order.find(part) } else { none }
-  Plan { part, blank, problems, collision, ordering }
+  crossed = if blank is none { none } else { crossing.find(part) }
+  is_otherwise_ready =
+    section_problems.is_empty() and crossed is none and not part.is_die_too_narrow()
+  ordering: Outcome? = if is_otherwise_ready and part.needs_order() {
+    order.find(part)
+  } else {
+    none
+  }
+
+  Plan { part, blank, section_problems, crossing: crossed, is_otherwise_ready, ordering }
 }
 
 pub fn Plan.is_ready(self) -> Bool {
+  claim result == can_be_cut(@part)
+
+  // A profile that crosses itself is never ready, and nor is one with no room for its bends.
   claim if result { @blank is not none and crossing.find(@part) is none }
+
+  // No section of a ready part is too short for the tooling.
   claim if result and @part.bends.size > 0 {
     every outside in @part.sections { outside >= @part.shortest_section }
   }
 
+  // With a die set, a ready part's order has every bend exactly once, and none of its steps fails.
   claim if result and @part.brake.die_opening > 0 and @part.bends.size > 0 {
     @ordering is some(:found(run)) and order.is_order(@part, run)
   }
 
-  // Nothing is held back without a reason.
-  claim result
-    == (@problems.is_empty()
-      and crossing.find(@part) is none
-      and not @part.is_die_too_narrow()
-      and not @lacks_order())
-  claim result == can_be_cut(@part)
-
-  prove every i in 0..@part.sections.size {
-    @problems.has(:no_room_for_bends(i)) == has_problem(@part, :no_room_for_bends(i))
-      and @problems.has(:too_short_for_tooling(i)) == has_problem(@part, :too_short_for_tooling(i))
-  }
-
-  @problems.is_empty()
-    and @collision is none
-    and not @part.is_die_too_narrow()
-    and not @lacks_order()
+  @is_otherwise_ready and @ordering is none | some(:found(_))
 }
-
-fn Plan.lacks_order(self) -> Bool { @ordering is some(:stuck(_, _) | :too_many_bends) }
 
 pub fn Plan.verdict(self) -> Str {
   claim result == if can_be_cut(@part) { "READY TO CUT" } else { "DO NOT CUT" }
@@ -125,11 +124,11 @@ pub fn Plan.is_flagged(self, place: Place) -> Bool {
   claim result
     == ((place is :section(i) and is_too_short(@part, i))
       or (place is :bend(j) and @is_stopped_by_brake(j))
-      or (@collision is some(pair) and (place == pair.first or place == pair.second)))
+      or (@crossing is some(pair) and (place == pair.first or place == pair.second)))
 
-  if @collision is some(pair) and (place == pair.first or place == pair.second) { return true }
+  if @crossing is some(pair) and (place == pair.first or place == pair.second) { return true }
   match place {
-    :section(i) => @problems.any(problem => problem.section() == i)
+    :section(i) => @section_problems.any(problem => problem.section() == i)
     :bend(i) => @is_stopped_by_brake(i)
   }
 }
@@ -149,22 +148,22 @@ fn Plan.is_stopped_by_brake(self, index: Size) -> Bool {
 pub fn Plan.reasons(self) -> List<Text> {
   claim result.is_empty() == @is_ready()
   claim result.size
-    == @problems.size
-      + (if @collision is none { 0 } else { 1 })
+    == @section_problems.size
+      + (if @crossing is none { 0 } else { 1 })
       + (if @brake_reason() is none { 0 } else { 1 })
-  claim every problem: Problem {
+  claim every problem: SectionProblem {
     if has_problem(@part, problem) { result.has(@describe(problem)) }
   }
 
-  claim if @collision is some(pair) {
+  claim if @crossing is some(pair) {
     result[0] == "The profile crosses itself: {pair.second} runs into {pair.first}."
   }
 
   claim if @brake_reason() is some(reason) { result[result.size - 1] == reason }
 
-  var others = @problems.map(problem => @describe(problem))
+  var others = @section_problems.map(problem => @describe(problem))
   if @brake_reason() is some(reason) { others.push(reason) }
-  pair = @collision else return others
+  pair = @crossing else return others
   ["The profile crosses itself: {pair.second} runs into {pair.first}."] + others
 }
 
@@ -189,7 +188,7 @@ fn Plan.describe_narrow_die(self) -> Text {
   "The die is too narrow. It needs {@part.unit.show_minimum(least)} {@part.unit.symbol}."
 }
 
-fn Plan.describe(self, problem: Problem) -> Text {
+fn Plan.describe(self, problem: SectionProblem) -> Text {
   claim result.starts_with("Section {problem.section() + 1} ")
 
   match problem {

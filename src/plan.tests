@@ -8,7 +8,7 @@ test "a section as long as the tooling needs is ready, and a shorter one isn't" 
   expect Plan.new(Part.new(10, [(Bend {}, 10)])).verdict() == "READY TO CUT"
 
   short = Plan.new(Part.new(9.999999, [(Bend {}, 50), (Bend {}, 8)]))
-  expect short.problems == [:too_short_for_tooling(0), :too_short_for_tooling(2)]
+  expect short.section_problems == [:too_short_for_tooling(0), :too_short_for_tooling(2)]
   expect short.verdict() == "DO NOT CUT" and short.blank is not none
   expect short.is_flagged(:section(0)) and not short.is_flagged(:section(1))
 }

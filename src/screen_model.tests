@@ -27,13 +27,18 @@ fn is_too_short(part: Part, section: Size) -> Bool {
 fn check_table_screen(screen: Str, app: App) {
   part = app.plan.part
   can_fold = every i in 0..part.sections.size { has_room(part, i) }
-  collision = if can_fold { crossing.find(part) } else { none }
-  crossed = if collision is some(pair) { [pair.first, pair.second] } else { List<profile.Place>() }
+  first_crossing = if can_fold { crossing.find(part) } else { none }
+  crossed = if first_crossing is some(pair) {
+    [pair.first, pair.second]
+  } else {
+    List<profile.Place>()
+  }
+
   first_short = List.filled_by(part.sections.size, i => is_too_short(part, i)).find(true)
 
   (die, thickness) = (part.brake.die_opening, part.material.thickness)
   misfits = part.bends.map(turn => 0 < die < max(thickness * 6, (turn.radius + thickness) * 2))
-  is_sound = collision is none and first_short is none
+  is_sound = first_crossing is none and first_short is none
   ordering: order.Outcome? = if is_sound and not misfits.has(true) and die > 0 {
     order.find(part)
   } else {
@@ -49,8 +54,11 @@ fn check_table_screen(screen: Str, app: App) {
   }
 
   if app.warning.is_empty() {
-    expect screen.contains("The profile crosses itself") == (collision is not none)
-    if collision is none and first_short is some(i) { expect screen.contains("\nSection {i + 1} ") }
+    expect screen.contains("The profile crosses itself") == (first_crossing is not none)
+    if first_crossing is none and first_short is some(i) {
+      expect screen.contains("\nSection {i + 1} ")
+    }
+
     expect screen.contains("The die is too narrow.") == (is_sound and misfits.has(true))
     expect screen.contains("There are too many bends") == (ordering == :too_many_bends)
     expect screen.contains("No order of bends works") == (ordering is some(:stuck(_, _)))
