@@ -80,7 +80,7 @@ fn Form.material(self) -> Material? {
 pub fn show(edit form: Form) -> Outcome {
   var outcome: Outcome = :open
   ui.dialog("calibration", "Calibrate from a test bend", width: :fixed(60), gap: 1, () => {
-    sheet = "{form.unit.show_entered(form.thickness)} {form.unit.symbol} sheet"
+    sheet = "{form.unit.label_entered(form.thickness)} sheet"
     ui.text(
       "Measure a strip of your {sheet}, bend it once, and measure it again in {form.unit.name}."
     )

@@ -42,6 +42,16 @@ pub fn Unit.show_entered(self, dimension: Dimension) -> Text {
   @rounded(exact(dimension), 6, :half_up).without_trailing_zeros()
 }
 
+// These three show a length in those same ways, followed by the unit's symbol.
+pub fn Unit.label(self, length: Length) -> Text { @with_symbol(@show(length)) }
+pub fn Unit.label_minimum(self, length: Length) -> Text { @with_symbol(@show_minimum(length)) }
+
+pub fn Unit.label_entered(self, dimension: Dimension) -> Text {
+  @with_symbol(@show_entered(dimension))
+}
+
+fn Unit.with_symbol(self, number: Str) -> Text { "{number} {@symbol}" }
+
 // This is the only place where a length is rounded to something that a person could measure.
 fn Unit.rounded(self, length: Length, places: Int, rounding: Round) -> Text {
   require length >= 0, 1 <= places <= 6
@@ -64,4 +74,10 @@ test "a length that was entered is shown in full where it can be" {
   expect Unit.millimeters.show_entered(0.00125) == "0.00125"
   expect Unit.inches.show_entered(0.396875) == "0.015625"
   expect Unit.inches.show_entered(50) == "1.9685"
+}
+
+test "a label has the unit's symbol" {
+  expect Unit.millimeters.label(exact(10)) == "10.00 mm"
+  expect Unit.inches.label_minimum(exact(9)) == "0.355 in"
+  expect Unit.inches.label_entered(12.7) == "0.5 in"
 }

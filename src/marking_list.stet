@@ -47,11 +47,11 @@ pub fn text(plan: Plan) -> Text {
   for reason in plan.reasons() { list.add("- {reason}\n") }
 
   blank = plan.blank else return list
-  list.add("\nFlat length: {part.unit.show(blank.length)} {part.unit.symbol}\n")
+  list.add("\nFlat length: {part.unit.label(blank.length)}\n")
 
   // The rest only adds to this. Saying so keeps the proof quick.
   prove list.bytes == opening + "\nFlat length: {unit.show(blank.length)} {unit.symbol}\n".bytes
-  list.add("Thickness: {part.unit.show_entered(part.material.thickness)} {part.unit.symbol}\n")
+  list.add("Thickness: {part.unit.label_entered(part.material.thickness)}\n")
   list.add("K-factor: {part.material.k_factor_text()}\n")
   if part.bends.is_empty() { return list + "\nThere are no bends to mark.\n" }
 
@@ -77,7 +77,7 @@ fn corner_advice(part: Part) -> Text {
   var figures = ""
   for i, turn in part.bends {
     gap = bend.gap_to_corner(turn, part.material.thickness) else continue
-    figures.add("Bend {i + 1}: take {part.unit.show(gap)} {part.unit.symbol} off each side.\n")
+    figures.add("Bend {i + 1}: take {part.unit.label(gap)} off each side.\n")
   }
 
   if figures.is_empty() { return where_lengths_end }
@@ -104,8 +104,8 @@ fn brake_steps(plan: Plan) -> Text {
   (brake, unit) = (plan.part.brake, plan.part.unit)
   if not brake.has_die() { return "" }
 
-  var lines = "\nDie: {unit.show_entered(brake.die_opening)} {unit.symbol}\n"
-  lines.add("Punch: {unit.show_entered(brake.punch_thickness)} {unit.symbol}\n")
+  var lines = "\nDie: {unit.label_entered(brake.die_opening)}\n"
+  lines.add("Punch: {unit.label_entered(brake.punch_thickness)}\n")
   some(:found(bends)) = plan.ordering else return lines
   for i, index in bends { lines.add(step_line(i, index, plan.part.bends[index])) }
   lines

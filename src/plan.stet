@@ -185,7 +185,7 @@ fn Plan.describe_narrow_die(self) -> Text {
 
   least = @part.bends.map(bend => brake.least_opening(bend, @part.material.thickness)).max()
     else panic("one of the bends doesn't fit")
-  "The die is too narrow. It needs {@part.unit.show_minimum(least)} {@part.unit.symbol}."
+  "The die is too narrow. It needs {@part.unit.label_minimum(least)}."
 }
 
 fn Plan.describe(self, problem: SectionProblem) -> Text {
@@ -193,12 +193,12 @@ fn Plan.describe(self, problem: SectionProblem) -> Text {
 
   match problem {
     :no_room_for_bends(i) => {
-      needed = @part.unit.show_minimum(flat.taken_by_bends(@part, i))
-      "Section {i + 1} has no room for its bends. It needs {needed} {@part.unit.symbol}."
+      needed = @part.unit.label_minimum(flat.taken_by_bends(@part, i))
+      "Section {i + 1} has no room for its bends. It needs {needed}."
     }
     :too_short_for_tooling(i) => {
-      needed = @part.unit.show_minimum(length.exact(@part.shortest_section))
-      "Section {i + 1} is too short for the tooling, which needs {needed} {@part.unit.symbol}."
+      needed = @part.unit.label_minimum(length.exact(@part.shortest_section))
+      "Section {i + 1} is too short for the tooling, which needs {needed}."
     }
   }
 }

@@ -61,15 +61,15 @@ fn settings(app: App) {
   part = app.plan.part
   unit = part.unit
   ui.row(gap: 2, () => {
-    setting("t", "Thickness {unit.show_entered(part.material.thickness)} {unit.symbol}")
+    setting("t", "Thickness {unit.label_entered(part.material.thickness)}")
     setting("k", "K-factor {part.material.k_factor_text()}")
-    setting("s", "Min section {unit.show_entered(part.shortest_section)} {unit.symbol}")
+    setting("s", "Min section {unit.label_entered(part.shortest_section)}")
   })
 
-  opening = "{unit.show_entered(part.brake.die_opening)} {unit.symbol}"
+  opening = unit.label_entered(part.brake.die_opening)
   ui.row(gap: 2, () => {
     setting("d", "Die {if part.brake.has_die() { opening } else { "none" }}")
-    setting("p", "Punch {unit.show_entered(part.brake.punch_thickness)} {unit.symbol}")
+    setting("p", "Punch {unit.label_entered(part.brake.punch_thickness)}")
   })
 }
 
@@ -96,7 +96,7 @@ fn verdict(plan: Plan) {
   color: tui.Color = if plan.is_ready() { :green } else { :red }
   ui.label(" {plan.verdict()} ", style: Style { color, bold: true, reverse: true })
   if plan.blank is some(cut) {
-    ui.label("Flat length {unit.show(cut.length)} {unit.symbol}", style: Style { bold: true })
+    ui.label("Flat length {unit.label(cut.length)}", style: Style { bold: true })
   }
 }
 
