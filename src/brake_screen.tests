@@ -81,8 +81,8 @@ test "opposite hems stay first when a wall is flipped" {
 }
 
 test "a bend comes first only while it's over 135°" {
-  sharpen = "{down}\t135.001\r"
-  cases: List<(Text, Text)> = [("", "1, 2"), (sharpen, "2, 1"), ("{sharpen}u", "1, 2")]
+  past_135 = "{down}\t135.001\r"
+  cases: List<(Text, Text)> = [("", "1, 2"), (past_135, "2, 1"), ("{past_135}u", "1, 2")]
   (keys, numbers) = each(cases)
   screen = screen_after(keys, bent([30, 80, 20], [90, -135], die: 9))
   expect shows(screen, "READY TO CUT Flat length 126.48 mm Order: {numbers}")
@@ -99,8 +99,8 @@ test "a step isn't given if its sheet can't be laid on the die" {
   under_centerline = screen_for(bent([50, 80, 50, 20], [90, 90, -90], die: 9))
   expect shows(under_centerline, "READY TO CUT Flat length 192.18 mm Order: 3, 1, 2")
 
-  sharp = screen_for(bent([20, 15, 50], [-135, 90], die: 9))
-  expect shows(sharp, "READY TO CUT Flat length 81.48 mm Order: 2, 1")
+  folded_back = screen_for(bent([20, 15, 50], [-135, 90], die: 9))
+  expect shows(folded_back, "READY TO CUT Flat length 81.48 mm Order: 2, 1")
 }
 
 test "a tip that's just outside the opening lets the sheet lie on the die" {

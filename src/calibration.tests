@@ -92,10 +92,10 @@ fn TestBend.cut_to(self, millionths: Int) -> TestBend {
   TestBend { ..self, blank: OutsideLength(Millimeters.units(millionths)) }
 }
 
-test "a sharp bend that takes no metal has a K-factor of exactly 0" {
-  sharp = TestBend { blank: 96, first_leg: 50, second_leg: 50, bend: Bend { radius: 0 } }
-  expect calibrate(sharp, 2) == Material { thickness: 2, k_factor: 0, is_calibrated: true }
-  expect calibrate(sharp.cut_to(95_999_999), 2) fails :below_zero
+test "a bend of radius 0 that takes no metal has a K-factor of exactly 0" {
+  strip = TestBend { blank: 96, first_leg: 50, second_leg: 50, bend: Bend { radius: 0 } }
+  expect calibrate(strip, 2) == Material { thickness: 2, k_factor: 0, is_calibrated: true }
+  expect calibrate(strip.cut_to(95_999_999), 2) fails :below_zero
 }
 
 test "any bend from 45° is accepted for a K-factor of 0 up to 1, and no further" (seed: u64) {

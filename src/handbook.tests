@@ -62,7 +62,7 @@ pub fn draw_material(edit rng: Rng) -> Material {
   }
 }
 
-// Any angle can come up, but right angles, hems, slight bends and sharp insides often do.
+// Any angle can come up, but right angles, hems, slight bends and radii of 0 often do.
 pub fn draw_bend(edit rng: Rng, thickness: Thickness) -> Bend {
   angle: Angle = match rng.below(8) {
     0 => 90

@@ -32,40 +32,43 @@ pub spec fn is_order(part: Part, run: [Size]) -> Bool {
   works(part, all_bends(part), run) and every i in 0..part.bends.size { run.count_of(i) == 1 }
 }
 
-// How often a run's direction changes, after a step that bent it `previous`.
-pub spec fn changes(bends: [Bend], previous: Direction?, run: [Size]) -> Int {
+// How often a run turns the sheet over, after a step that bent it `previous`.
+pub spec fn turnovers_spec(bends: [Bend], previous: Direction?, run: [Size]) -> Int {
   first = run.first() else return 0
   next = bends.get(first) else return 0
-  later = changes(bends, next.direction, run[1..])
+  later = turnovers_spec(bends, next.direction, run[1..])
   if previous is none or previous == next.direction { later } else { later + 1 }
 }
 
-spec fn is_sharp(bends: [Bend], index: Size) -> Bool {
+// A bend of over 135° has to be closed. This doesn't call `step.needs_closing`, since it checks it.
+spec fn needs_closing_spec(bends: [Bend], index: Size) -> Bool {
   index < bends.size and bends[index].angle > 135
 }
 
-spec fn count_sharp(bends: [Bend], run: [Size]) -> Int { run.count(i => is_sharp(bends, i)) }
+spec fn count_closings(bends: [Bend], run: [Size]) -> Int {
+  run.count(i => needs_closing_spec(bends, i))
+}
 
-// How many pairs of a run's bends have one that isn't sharp before one that is.
-spec fn misplaced(bends: [Bend], run: [Size]) -> Int {
+// A run has a wait for each pair of its bends in which only the later one has to be closed.
+spec fn waits_spec(bends: [Bend], run: [Size]) -> Int {
   claim result >= 0
 
   first = run.first() else return 0
-  later = misplaced(bends, run[1..])
-  if is_sharp(bends, first) { later } else { later + count_sharp(bends, run[1..]) }
+  later = waits_spec(bends, run[1..])
+  if needs_closing_spec(bends, first) { later } else { later + count_closings(bends, run[1..]) }
 }
 
 spec fn closes_first(bends: [Bend], run: [Size]) -> Bool {
   every at in 1..run.size {
-    if is_sharp(bends, run[at]) { is_sharp(bends, run[at - 1]) }
+    if needs_closing_spec(bends, run[at]) { needs_closing_spec(bends, run[at - 1]) }
   }
 }
 
-// Closing first counts for more than turning the sheet over less.
+// Fewer waits count for more than fewer turnovers.
 spec fn is_as_good(bends: [Bend], previous: Direction?, run: [Size], other: [Size]) -> Bool {
-  misplaced(bends, run) < misplaced(bends, other)
-    or (misplaced(bends, run) == misplaced(bends, other)
-      and changes(bends, previous, run) <= changes(bends, previous, other))
+  waits_spec(bends, run) < waits_spec(bends, other)
+    or (waits_spec(bends, run) == waits_spec(bends, other)
+      and turnovers_spec(bends, previous, run) <= turnovers_spec(bends, previous, other))
 }
 
 pub fn find(part: Part) -> Outcome {
@@ -103,9 +106,9 @@ pub fn find(part: Part) -> Outcome {
   }
 
   prove every other: List<Size> {
-    closes_first(part.bends, other) == (misplaced(part.bends, other) == 0)
+    closes_first(part.bends, other) == (waits_spec(part.bends, other) == 0)
   } by {
-    closes_first_if_none_misplaced(part.bends, other)
+    closes_first_if_no_waits(part.bends, other)
   }
 
   left = bends.filter(i => not run.has(i))
@@ -161,7 +164,7 @@ fn cost(bends: [Bend], previous: Direction?, run: [Size]) -> (Int, Int) {
 // A bend that has to be closed waits once for each earlier bend that doesn't. Some parts can only
 // be made with a wait, as when a closed hem would hit the die in a later step.
 fn waits(bends: [Bend], run: [Size]) -> Int {
-  claim result == misplaced(bends, run)
+  claim result == waits_spec(bends, run)
 
   first = bends[run.first() else return 0]
   later = waits(bends, run[1..])
@@ -170,7 +173,7 @@ fn waits(bends: [Bend], run: [Size]) -> Int {
 }
 
 fn turnovers(bends: [Bend], previous: Direction?, run: [Size]) -> Int {
-  claim result == changes(bends, previous, run)
+  claim result == turnovers_spec(bends, previous, run)
 
   direction = bends[run.first() else return 0].direction
   turnovers(bends, direction, run[1..]) + if previous == direction.opposite() { 1 } else { 0 }

@@ -25,7 +25,7 @@ test "a hat is turned over once, and a channel's lips come before its walls" {
   expect find(bent([15, 40, 80, 40, 15])) == in_order([1, 2, 4, 3])
 }
 
-test "a sharp bend is made while its neighbor is still flat, unless it's then in the die's way" {
+test "the larger bend is made while its neighbor is flat, unless it's then in the die's way" {
   expect find(bent([30, 14, 50], [30, -90], die: 20)) == in_order([2, 1])
   expect find(bent([30, 12, 50], [90, -135])) == stuck_at(2, :cannot_span)
 }
@@ -125,7 +125,10 @@ test "it agrees with trying every order" (seed: u64, count: BendCount) {
   expect find(part) == slow_find(part)
 }
 
-test "it agrees with trying every order when many bends are sharp" (seed: u64, count: BendCount) {
+test "it agrees with trying every order when many bends have to be closed" (
+  seed: u64,
+  count: BendCount,
+) {
   var rng = random.new(seed)
   var part = samples.draw(edit rng, count)
   angles: List<bend.Angle> = [45, 90, 135, 135.001, 150, 180]

@@ -92,7 +92,7 @@ assert lines[1] == "- There are too many bends to find an order. The limit is 10
 # Every order of these works, so the search has the most to try.
 check_search([100] * 11, zigzag([10] * 5, radius=1.5), order="1,3,5,7,9,2,4,6,8,10,")
 
-# So does every order of these, whose sharp lips come first.
+# So does every order of these, whose lips have to be closed, and come first.
 lipped = zigzag([10] * 5, radius=1.5)
 lipped[0]["angle"] = lipped[-1]["angle"] = 140
 check_search([20] + [200] * 9 + [20], lipped, order="1,10,2,4,6,8,3,5,7,9,")

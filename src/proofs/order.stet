@@ -44,33 +44,33 @@ proof fn best_from_step(
   claim works(part, unmade, run)
   claim beats_all(part, unmade, previous, run, [first])
 
-  // However a run goes on to make them all, the same number of sharp bends come after this step.
+  // However a run goes on to make them all, the same number of closings come after this step.
   rest = unmade.filter(i => i != first)
   prove every later: List<Size> {
     if works(part, rest, later) and later.size == rest.size {
-      count_sharp(part.bends, later) == count_sharp(part.bends, rest)
+      count_closings(part.bends, later) == count_closings(part.bends, rest)
     }
   } by {
-    full_run_has_every_sharp(part, rest, later)
+    full_run_has_every_closing(part, rest, later)
   }
 }
 
-proof fn full_run_has_every_sharp(part: Part, unmade: [Size], run: [Size]) {
+proof fn full_run_has_every_closing(part: Part, unmade: [Size], run: [Size]) {
   require works(part, unmade, run), run.size == unmade.size
-  claim count_sharp(part.bends, run) == count_sharp(part.bends, unmade)
+  claim count_closings(part.bends, run) == count_closings(part.bends, unmade)
 
   if run.first() is some(first) {
-    full_run_has_every_sharp(part, unmade.filter(i => i != first), run[1..])
-    sharp_without(part.bends, unmade, first)
+    full_run_has_every_closing(part, unmade.filter(i => i != first), run[1..])
+    closings_without(part.bends, unmade, first)
   }
 }
 
-proof fn sharp_without(bends: [Bend], unmade: [Size], made: Size) {
+proof fn closings_without(bends: [Bend], unmade: [Size], made: Size) {
   spec rest = unmade.filter(i => i != made)
-  claim count_sharp(bends, unmade) - count_sharp(bends, rest)
-    == if is_sharp(bends, made) { unmade.size - rest.size } else { 0 }
+  claim count_closings(bends, unmade) - count_closings(bends, rest)
+    == if needs_closing_spec(bends, made) { unmade.size - rest.size } else { 0 }
 
-  if unmade.size > 0 { sharp_without(bends, unmade[..unmade.size - 1], made) }
+  if unmade.size > 0 { closings_without(bends, unmade[..unmade.size - 1], made) }
 }
 
 proof fn is_order_if_full(part: Part, run: [Size]) {
@@ -81,8 +81,8 @@ proof fn is_order_if_full(part: Part, run: [Size]) {
   if is_order(part, run) { pigeonhole(all_bends(part), i => i, run) }
 }
 
-proof fn closes_first_if_none_misplaced(bends: [Bend], run: [Size]) {
-  claim closes_first(bends, run) == (misplaced(bends, run) == 0)
+proof fn closes_first_if_no_waits(bends: [Bend], run: [Size]) {
+  claim closes_first(bends, run) == (waits_spec(bends, run) == 0)
 
-  if run.size > 0 { closes_first_if_none_misplaced(bends, run[1..]) }
+  if run.size > 0 { closes_first_if_no_waits(bends, run[1..]) }
 }
