@@ -3,7 +3,7 @@ import sockets { FakeSignals }
 import system { FakeDisk, FakeEnv, FakeLog, FakeStdin, FakeStdout }
 import unix { FakeTerminal }
 import ./brake { Brake }
-import ./screens { shows }
+import ./screens { down, shows }
 
 with Env = FakeEnv { vars: Map(), arguments: ["part.json"] },
   Fs, Disk, FileInfo, FileControl = FakeDisk.new(),
@@ -23,6 +23,51 @@ test "q puts the terminal back and prints the marking list" {
   expect main() == 0 and Terminal.mode is :normal
   expect Stdout.out.contains("Side view") and Stdout.out.contains("Flat length: 77.39 mm")
   expect Fs.files.is_empty()
+}
+
+const channel_list = """
+  READY TO CUT
+
+  Flat length: 94.79 mm
+  Thickness: 1.5 mm
+  K-factor: 0.440 (assumed)
+
+  Measure every centerline from the reference edge, where section 1 starts.
+  Mark them all on one face. Up folds toward that face.
+
+  Bend  Centerline  Way  Angle  Inside radius
+     1       18.70   up    90°            1.5
+     2       76.09   up    90°            1.5
+
+  Die: 12 mm
+  Punch: 10 mm
+  Step 1: bend 1, marked face up.
+  Step 2: bend 2, marked face up.
+
+  The flat length is the straights plus the allowances, before rounding.
+
+  Section  Outside  Straight  Bend allowance
+        1       20     17.00            3.39
+        2       60     54.00            3.39
+        3       20     17.00
+
+  """
+
+test "README.md's example runs as it's shown" {
+  run_as_written()
+  Stdin.after(1s, "20{down}60\ra{down}20\rd12\rq")
+  expect main() == 0 and Stdout.out.ends_with(channel_list)
+}
+
+test "README.md's file holds the same part" {
+  run_as_written()
+  Env.arguments = ["--list", "part.json"]
+  contents = `{"unit":"millimeters",`
+    + `"material":{"thickness":1.5,"k_factor":0.44,"is_calibrated":false},`
+    + `"shortest_section":10,"brake":{"die_opening":12,"punch_thickness":10},`
+    + `"sections":[20,60,20],"bends":[{"angle":90,"direction":"up","radius":1.5},{}]}`
+  Fs.files["part.json"] = copy contents.bytes
+  expect main() == 0 and Stdout.out == channel_list
 }
 
 test "Q quits too, from the table or the marking list" {
