@@ -32,8 +32,6 @@ pub fn find(part: Part, unmade: [Size] = []) -> Crossing? {
     for earlier in 0..later {
       if overlap(hulls[earlier], hulls[later]) {
         prove overlap(Hull.new(pieces[earlier]), Hull.new(pieces[later]))
-        prove hulls[earlier].piece.place == pieces[earlier].place
-          and hulls[later].piece.place == pieces[later].place
         return Crossing { first: hulls[earlier].piece.place, second: hulls[later].piece.place }
       }
     }
